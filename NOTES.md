@@ -1,0 +1,18 @@
+# Notes
+
+## Open questions about the spec
+- **Is Y a vowel?** Here it's a consonant, so it turns the worm right.
+- **May a bank word be used twice?** Here it may, since "any sequence of bank words" wins.
+- **Does a letter turn the worm before or after it grows?** Here it turns first, and the letter is
+  written on the square that it then grows into.
+
+## Rules that must always hold
+1. The worm grows one square for each letter: straight ahead for a vowel, to its left for a
+   consonant up to M, and to its right for the rest.
+2. The worm never crosses itself, a stone or the fence, and it only covers a fixed letter with that
+   same letter.
+3. A refused word leaves the worm as it was.
+4. Only bank words are accepted, and a bank word that fits is never refused.
+5. I win exactly when the garden is full, whichever bank words I used.
+6. Every garden that I'm given can be filled with the words in its bank.
+7. The ghost shows just where the worm will go.
