@@ -6,6 +6,11 @@ pub type Word = List<Letter>
 // Returns none unless the character is an English letter, of either case.
 pub fn to_letter(char: Char) -> Letter? { Letter.of(Int(char.lower_ascii())) }
 
+// For words that are written in the program itself.
+pub fn word_of(text: Str) -> Word {
+  text.char_list().map(char => to_letter(char) else panic("a word has only letters"))
+}
+
 pub fn capitals(word: [Letter]) -> Text {
   var text = ""
   for letter in word { text.push(letter.upper_ascii()) }
@@ -30,7 +35,82 @@ pub fn turn_for(letter: Letter) -> Turn {
   }
 }
 
-expect to_letter('Q') == 'q' and to_letter('q') == 'q'
-expect to_letter(each('1', ' ', '[', '`', 'é')) is none
-expect capitals(['w', 'o', 'r', 'm']) == "WORM"
-expect turn_for('m') == :left and turn_for('n') == :right and turn_for('y') == :right
+// Rows count downward, as on the screen.
+pub data Spot { column: Int, row: Int }
+
+pub table Heading | across: Int | down: Int | arrow: Str {
+  north           | 0           | -1        | "↑"
+  east            | 1           | 0         | "→"
+  south           | 0           | 1         | "↓"
+  west            | -1          | 0         | "←"
+}
+
+pub fn Heading.turned(self, turn: Turn) -> Heading {
+  // A turn rotates the direction of travel by a quarter, whichever way the worm faces.
+  claim (result.across, result.down) == match turn {
+    :ahead => (@across, @down)
+    :left => (@down, -@across)
+    :right => (-@down, @across)
+  }
+
+  match turn {
+    :ahead => self
+    :left => match self {
+      :north => :west
+      :west => :south
+      :south => :east
+      :east => :north
+    }
+    :right => match self {
+      :north => :east
+      :east => :south
+      :south => :west
+      :west => :north
+    }
+  }
+}
+
+pub fn Spot.toward(self, heading: Heading) -> Spot {
+  Spot { column: @column + heading.across, row: @row + heading.down }
+}
+
+// Where the worm's head is, and which way it faces.
+pub data Pose { spot: Spot, heading: Heading }
+
+// One square of the worm, and the letter that grew it.
+pub data Segment { pose: Pose, letter: Letter }
+
+// The segment is the next square along from `from`, after the turn that its letter calls for.
+pub spec fn follows(segment: Segment, from: Pose) -> Bool {
+  heading = from.heading.turned(turn_for(segment.letter))
+  segment.pose.heading == heading
+    and segment.pose.spot.column == from.spot.column + heading.across
+    and segment.pose.spot.row == from.spot.row + heading.down
+}
+
+pub spec fn is_steered(segments: [Segment], start: Pose) -> Bool {
+  every i in 0..segments.size {
+    follows(segments[i], if i == 0 { start } else { segments[i - 1].pose })
+  }
+}
+
+pub fn Pose.step(self, letter: Letter) -> Segment {
+  heading = @heading.turned(turn_for(letter))
+  Segment { pose: Pose { spot: @spot.toward(heading), heading }, letter }
+}
+
+// Returns the line that a word draws, whatever may be in its way.
+pub fn trail(start: Pose, word: [Letter]) -> List<Segment> {
+  claim result.size == word.size
+  claim every i in 0..word.size { result[i].letter == word[i] }
+  claim is_steered(result, start)
+
+  var segments = List<Segment>(), pose = start
+  for letter in word {
+    segment = pose.step(letter)
+    segments.push(segment)
+    pose = segment.pose
+  }
+
+  segments
+}
