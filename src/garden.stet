@@ -1,0 +1,16 @@
+// The ground that a worm has to fill.
+import ./steering { Letter, Pose, Spot }
+
+pub type Ground = soil | stone | fixed(Letter)
+
+// The worm begins as just its tail, which stays in the burrow.
+pub data Garden { rows: List<List<Ground>>, burrow: Pose }
+  where ground_in(rows, burrow.spot) == :soil
+
+// Returns none beyond the fence.
+pub fn Garden.ground_at(self, spot: Spot) -> Ground? { ground_in(@rows, spot) }
+
+fn ground_in(rows: [List<Ground>], spot: Spot) -> Ground? {
+  row = try rows.get(spot.row)
+  row.get(spot.column)
+}

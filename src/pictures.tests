@@ -1,0 +1,32 @@
+// Lets tests draw their gardens.
+import ./garden { Garden, Ground }
+import ./steering { Heading, Pose, Spot }
+
+// A dot is soil, # is a stone, a letter is fixed, and one of ^ > v < is the burrow.
+pub fn garden_of(picture: [Str]) -> Garden {
+  var rows = List<List<Ground>>(), burrow: Pose? = none
+  for row, line in picture {
+    rows.push(line.char_list().map(char => ground_of(char)))
+    for column, char in line.char_list() {
+      if heading_of(char) is some(heading) { burrow = Pose { spot: Spot { column, row }, heading } }
+    }
+  }
+
+  Garden { rows, burrow: burrow else panic("the picture has no burrow") }
+}
+
+fn ground_of(char: Char) -> Ground {
+  match char {
+    '#' => :stone
+    'A'..='Z' => :fixed(steering.to_letter(char) else panic("it's a letter"))
+    else => :soil
+  }
+}
+
+table heading_of(char: Char) -> Heading? {
+  '^'  => :north
+  '>'  => :east
+  'v'  => :south
+  '<'  => :west
+  else => none
+}

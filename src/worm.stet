@@ -1,0 +1,105 @@
+// A worm in its garden, and the rules for where it may grow.
+import ./garden { Garden }
+import ./steering { Letter, Pose, Segment, Spot, is_steered, trail }
+
+// `body` runs from the square after the burrow to the head.
+pub type Worm { pub readonly garden: Garden, pub readonly body: List<Segment> }
+  claim is_steered(@body, @garden.burrow)
+  claim is_clear(@garden, @body)
+
+// No segment is beyond the fence, on a stone, on a different letter or on the worm itself.
+pub spec fn is_clear(garden: Garden, body: [Segment]) -> Bool {
+  every i in 0..body.size {
+    suits_ground(garden, body[i])
+      and body[i].pose.spot != garden.burrow.spot
+      and every j in 0..i { body[j].pose.spot != body[i].pose.spot }
+  }
+}
+
+spec fn suits_ground(garden: Garden, segment: Segment) -> Bool {
+  ground = garden.ground_at(segment.pose.spot)
+  ground == :soil or ground == :fixed(segment.letter)
+}
+
+pub type Obstacle = fence | stone | itself | other_letter(Letter)
+
+// The segment that couldn't be grown, and why.
+pub data Bump { segment: Segment, obstacle: Obstacle }
+
+// Where a word would take the worm. The path stops short of the first obstacle.
+pub data Ghost { path: List<Segment>, bump: Bump? }
+
+pub fn Worm.new(take garden: Garden) -> Worm { Worm { garden, body: [] } }
+
+pub fn Worm.head(self) -> Pose { @body.last()?.pose else @garden.burrow }
+
+pub fn Worm.covers(self, spot: Spot) -> Bool {
+  spot == @garden.burrow.spot or @body.any(segment => segment.pose.spot == spot)
+}
+
+// `before` is the part of the word's path that comes before this segment.
+fn Worm.obstacle_to(self, segment: Segment, before: [Segment]) -> Obstacle? {
+  spot = segment.pose.spot
+  ground = @garden.ground_at(spot) else return :fence
+  if ground is :stone { return :stone }
+  if @covers(spot) or before.any(earlier => earlier.pose.spot == spot) { return :itself }
+  if ground is :fixed(letter) and letter != segment.letter { return :other_letter(letter) }
+  none
+}
+
+pub fn Worm.ghost(self, word: [Letter]) -> Ghost {
+  claim result.path.is_prefix_of(trail(@head(), word))
+  claim is_clear(@garden, @body + result.path)
+  claim (result.bump is none) == (result.path.size == word.size)
+  claim (result.bump is none) == is_clear(@garden, @body + trail(@head(), word))
+
+  path = trail(@head(), word)
+  for at, segment in path {
+    if @obstacle_to(segment, path[..at]) is some(obstacle) {
+      return Ghost { path: path[..at], bump: Bump { segment, obstacle } }
+    }
+  }
+
+  Ghost { path, bump: none }
+}
+
+// Fails with a Bump if anything is in the way.
+pub fn Worm.grow(edit self, word: [Letter]) {
+  claim succeeds == is_clear(@garden, old @body + trail((old self).head(), word))
+  claim if succeeds { @body == old @body + (old self).ghost(word).path }
+  claim if succeeds { @body == old @body + trail((old self).head(), word) }
+  claim if fails { self == old self }
+  claim @garden == old @garden
+
+  ghost = @ghost(word)
+  if ghost.bump is some(bump) { fail bump }
+  @body.extend(ghost.path)
+}
+
+pub fn Worm.shrink(edit self, squares: Size) {
+  require squares <= @body.size
+  claim @body == (old @body)[..old @body.size - squares] and @garden == old @garden
+
+  @body.truncate(@body.size - squares)
+}
+
+pub fn Worm.fills_garden(self) -> Bool {
+  claim result == every row in 0..@garden.rows.size {
+    every column in 0..@garden.rows[row].size {
+      @garden.rows[row][column] is :stone or @covers(Spot { column, row })
+    }
+  }
+
+  for row, grounds in @garden.rows {
+    for column, ground in grounds {
+      if ground is not :stone and not @covers(Spot { column, row }) { return false }
+    }
+  }
+
+  true
+}
+
+pub fn Worm.squares_left(self) -> Int {
+  open_squares = @garden.rows.sum(row => row.count(ground => ground is not :stone))
+  open_squares - @body.size - 1  // The tail covers the burrow.
+}
