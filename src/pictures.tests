@@ -1,4 +1,5 @@
 // Lets tests draw their gardens.
+import ./game { Game }
 import ./garden { Garden, Ground }
 import ./steering { Heading, Pose, Spot }
 
@@ -13,6 +14,10 @@ pub fn garden_of(picture: [Str]) -> Garden {
   }
 
   Garden { rows, burrow: burrow else panic("the picture has no burrow") }
+}
+
+pub fn game_of(picture: [Str], bank: Str) -> Game {
+  Game.new(garden_of(picture), bank.words().map(text => steering.word_of(text)))
 }
 
 fn ground_of(char: Char) -> Ground {

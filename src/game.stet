@@ -1,0 +1,52 @@
+// One attempt at a garden: the bank, the words played so far, and the worm that they made.
+import ./garden { Garden }
+import ./steering { Letter, Word, trail }
+import ./worm { Bump, Worm, is_clear }
+
+pub type Game {
+  pub readonly worm: Worm,
+  pub readonly bank: List<Word>,
+  pub readonly played: List<Word>,
+}
+  // The worm is made of bank words and nothing else.
+  claim every word in @played { @bank.has(word) }
+  claim @worm.body.map(segment => segment.letter) == joined(@played)
+
+spec fn joined(words: [Word]) -> [Letter] {
+  last = words.last() else return []
+  joined(words[..words.size - 1]) + last
+}
+
+pub type Refusal = not_in_bank | blocked(Bump)
+
+pub fn Game.new(take garden: Garden, take bank: List<Word>) -> Game {
+  Game { worm: Worm.new(garden), bank, played: [] }
+}
+
+// Fails with a Refusal. A word stays in the bank, so it can be played again.
+pub fn Game.play(edit self, word: Word) {
+  spec before = old @worm
+  claim succeeds
+    == (@bank.has(word) and is_clear(before.garden, before.body + trail(before.head(), word)))
+  claim if succeeds { @worm.body == before.body + before.ghost(word).path }
+  claim if succeeds { @played == old @played + [word] }
+  claim if fails { self == old self }
+  claim @bank == old @bank and @worm.garden == before.garden
+
+  if not @bank.has(word) { fail Refusal.not_in_bank }
+  @worm.grow(word) catch bump { fail Refusal.blocked(bump) }
+  @played.push(word)
+}
+
+// Removes the last word from the worm, and returns it.
+pub fn Game.take_back(edit self) -> Word? {
+  claim result == (old @played).last()
+  claim if result is some(word) { @played + [word] == old @played } else { self == old self }
+  claim @bank == old @bank and @worm.garden == old @worm.garden
+
+  word = try @played.pop()
+  @worm.shrink(word.size)
+  word
+}
+
+pub fn Game.is_won(self) -> Bool { @worm.fills_garden() }
