@@ -48,7 +48,7 @@ fn Plot.lay_out(self, edit rng: Rng) -> Garden {
 }
 
 fn search(take garden: Garden, max_words: Size, edit rng: Rng) -> Route {
-  var best = Route { worm: Worm.new(garden), words: [] }
+  var best = Route.new(garden)
   var beam: List<Route> = [best]
   for _ in 0..max_words {
     var longer = List<(Int, Route)>()
@@ -77,7 +77,10 @@ pub fn fitting_words(worm: Worm, taken: [Word], count: Size, edit rng: Rng) -> L
   rng.sample(fitting, count)
 }
 
-fn Route.extended(self, word: Word) -> Route {
+pub fn Route.new(take garden: Garden) -> Route { Route { worm: Worm.new(garden), words: [] } }
+
+// The word has to fit.
+pub fn Route.extended(take self, word: Word) -> Route {
   var next = self
   next.worm.grow(word) catch _ { panic("the word was chosen because it fits") }
   next.words.push(word)

@@ -1,0 +1,90 @@
+// Builds each numbered garden and its bank around a known solution.
+import random { Rng }
+import ./game { Game }
+import ./garden { Garden }
+import ./plot { Plot, Route }
+import ./steering { Word }
+import ./worm { Worm }
+
+pub type Number = Int where it >= 1
+
+pub data Puzzle { garden: Garden, bank: List<Word>, solution: List<Word> }
+
+// A stage lasts from its first garden until the next stage begins. The last one never ends.
+table Stage | first: Number | columns: plot.Side | rows: plot.Side | stones: Size | max_words: Size
+    | decoys: Size {
+  pot     | 1  | 4 | 4 | 1 | 3  | 1
+  planter | 2  | 5 | 4 | 1 | 4  | 3
+  bed     | 4  | 6 | 5 | 2 | 5  | 5
+  patch   | 7  | 7 | 5 | 3 | 6  | 7
+  yard    | 10 | 7 | 6 | 3 | 7  | 9
+  orchard | 14 | 8 | 6 | 4 | 9  | 11
+  meadow  | 18 | 9 | 7 | 5 | 11 | 13
+}
+
+fn stage_for(number: Number) -> Stage {
+  Stage.all.last_where(stage => stage.first <= number) else panic("the first stage begins at 1")
+}
+
+// The same number always gives the same puzzle.
+pub fn Puzzle.numbered(number: Number) -> Puzzle {
+  claim result.is_solved_by_its_solution()
+
+  var rng = random.new(number)
+  stage = stage_for(number)
+  route = Plot {
+    columns: stage.columns,
+    rows: stage.rows,
+    stones: stage.stones,
+    max_words: stage.max_words,
+  }.find_route(edit rng)
+
+  garden = garden_around(route.worm)
+  bank = bank_for(garden, route.words, stage.decoys, edit rng)
+  puzzle = Puzzle { garden, bank, solution: route.words }
+  if not puzzle.is_solved_by_its_solution() { panic("garden {number} was built wrongly") }
+  puzzle
+}
+
+pub fn Puzzle.start(self) -> Game { Game.new(@garden, @bank) }
+
+fn Puzzle.is_solved_by_its_solution(self) -> Bool {
+  var game = @start()
+  for word in @solution {
+    game.play(word) catch _ { return false }
+  }
+
+  game.is_won()
+}
+
+// Puts a stone on every square that the worm missed.
+fn garden_around(worm: Worm) -> Garden {
+  var rows = worm.garden.rows
+  for spot in plot.missed_spots(worm) { rows[spot.row][spot.column] = :stone }
+  Garden { rows, burrow: worm.garden.burrow }
+}
+
+// Mixes the solution with decoys. Each decoy fits somewhere that the player can get to, along the
+// solution or after other decoys, so that wrong turns look promising for a while.
+fn bank_for(garden: Garden, solution: [Word], decoys: Size, edit rng: Rng) -> List<Word> {
+  var forks = List<Route>(), route = Route.new(garden)
+  for word in solution {
+    forks.push(route)
+    route = route.extended(word)
+  }
+
+  var bank = copy solution
+  while bank.size < solution.size + decoys and not forks.is_empty() {
+    // The first decoy goes at the burrow, so that the opening move is a choice.
+    at = if bank.size == solution.size { 0 } else { rng.below(forks.size) }
+    if plot.fitting_words(forks[at].worm, bank, 1, edit rng) is [decoy] {
+      bank.push(decoy)
+      forks.push(forks[at].extended(decoy))
+    } else {
+      forks.remove(at)
+    }
+  }
+
+  // Alphabetical order gives nothing away, and makes a word easy to find.
+  bank.sorted()
+}

@@ -1,0 +1,29 @@
+fn check(number: Number) {
+  puzzle = Puzzle.numbered(number)
+  var game = puzzle.start()
+  expect puzzle.bank.count(word => game.worm.ghost(word).bump is none) >= 2
+  for word in puzzle.solution {
+    expect not game.is_won()
+    game.play(word)
+  }
+
+  expect game.is_won()
+  expect puzzle.bank.is_sorted() and Set.of(puzzle.bank).size == puzzle.bank.size
+  expect puzzle.bank.size == puzzle.solution.size + stage_for(number).decoys
+  expect puzzle.garden.rows.any(row => row.has(:stone))
+}
+
+test "each garden offers a choice, and is filled by its solution" {
+  set_time_limit(120s)
+  check(each(1..=40))
+}
+
+test "the highest number is a garden too" { check(Int.max_value()) }
+
+test "a number always gives the same garden, and the next gives another" {
+  expect Puzzle.numbered(2) == Puzzle.numbered(2) and Puzzle.numbered(2) != Puzzle.numbered(3)
+}
+
+test "gardens grow" {
+  expect [1, 2, 3, 4, 17, 18, 999].map(number => stage_for(number).columns) == [4, 5, 5, 6, 8, 9, 9]
+}
