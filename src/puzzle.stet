@@ -12,14 +12,14 @@ pub data Puzzle { garden: Garden, bank: List<Word>, solution: List<Word> }
 
 // A stage lasts from its first garden until the next stage begins. The last one never ends.
 table Stage | first: Number | columns: plot.Side | rows: plot.Side | stones: Size | max_words: Size
-    | decoys: Size {
-  pot     | 1  | 4 | 4 | 1 | 3  | 1
-  planter | 2  | 5 | 4 | 1 | 4  | 3
-  bed     | 4  | 6 | 5 | 2 | 5  | 5
-  patch   | 7  | 7 | 5 | 3 | 6  | 7
-  yard    | 10 | 7 | 6 | 3 | 7  | 9
-  orchard | 14 | 8 | 6 | 4 | 9  | 11
-  meadow  | 18 | 9 | 7 | 5 | 11 | 13
+    | decoys: Size | fixed_letters: Size {
+  pot     | 1  | 4 | 4 | 1 | 3  | 1  | 0
+  planter | 2  | 5 | 4 | 1 | 4  | 3  | 0
+  bed     | 4  | 6 | 5 | 2 | 5  | 5  | 0
+  patch   | 7  | 7 | 5 | 3 | 6  | 7  | 2
+  yard    | 10 | 7 | 6 | 3 | 7  | 9  | 3
+  orchard | 14 | 8 | 6 | 4 | 9  | 11 | 4
+  meadow  | 18 | 9 | 7 | 5 | 11 | 13 | 5
 }
 
 fn stage_for(number: Number) -> Stage {
@@ -39,7 +39,7 @@ pub fn Puzzle.numbered(number: Number) -> Puzzle {
     max_words: stage.max_words,
   }.find_route(edit rng)
 
-  garden = garden_around(route.worm)
+  garden = garden_around(route.worm, stage.fixed_letters, edit rng)
   bank = bank_for(garden, route.words, stage.decoys, edit rng)
   puzzle = Puzzle { garden, bank, solution: route.words }
   if not puzzle.is_solved_by_its_solution() { panic("garden {number} was built wrongly") }
@@ -57,10 +57,14 @@ fn Puzzle.is_solved_by_its_solution(self) -> Bool {
   game.is_won()
 }
 
-// Puts a stone on every square that the worm missed.
-fn garden_around(worm: Worm) -> Garden {
+// Puts a stone on every square that the worm missed, and fixes some of its letters in the ground.
+fn garden_around(worm: Worm, fixed_letters: Size, edit rng: Rng) -> Garden {
   var rows = worm.garden.rows
   for spot in plot.missed_spots(worm) { rows[spot.row][spot.column] = :stone }
+  for segment in rng.sample(worm.body, fixed_letters) {
+    rows[segment.pose.spot.row][segment.pose.spot.column] = :fixed(segment.letter)
+  }
+
   Garden { rows, burrow: worm.garden.burrow }
 }
 

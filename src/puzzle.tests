@@ -27,3 +27,11 @@ test "a number always gives the same garden, and the next gives another" {
 test "gardens grow" {
   expect [1, 2, 3, 4, 17, 18, 999].map(number => stage_for(number).columns) == [4, 5, 5, 6, 8, 9, 9]
 }
+
+fn fixed_letters_in(number: Number) -> Int {
+  Puzzle.numbered(number).garden.rows.sum(row => row.count(ground => ground is :fixed(_)))
+}
+
+test "fixed letters begin in garden 7, and there are more in later ones" {
+  expect [1, 6, 7, 10, 14, 18].map(number => fixed_letters_in(number)) == [0, 0, 2, 3, 4, 5]
+}
