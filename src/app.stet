@@ -1,13 +1,51 @@
 // The state of the interface, and what the player can do to it.
+import ./game { Game, Refusal }
+import ./puzzle { Number, Puzzle }
 import ./steering { Letter, Word }
 
+// Something to tell the player, until the next thing that they do.
+pub type Notice = refused(Word, Refusal)
+
 // `draft` is the word that's being typed.
-pub type App { pub readonly draft: Word = [] }
+pub type App {
+  pub readonly number: Number,
+  pub readonly game: Game,
+  pub readonly draft: Word = [],
+  pub readonly notice: Notice? = none,
+}
 
-pub fn App.new() -> App { App {} }
+pub fn App.new(number: Number) -> App { App { number, game: Puzzle.numbered(number).start() } }
 
-pub fn App.type_letter(edit self, letter: Letter) { @draft.push(letter) }
+fn App.set_draft(edit self, take word: Word) { (@draft, @notice) = (word, none) }
 
-pub fn App.erase(edit self) { _ = @draft.pop() }
+pub fn App.type_letter(edit self, letter: Letter) {
+  claim @game == old @game
 
-pub fn App.clear_draft(edit self) { @draft.clear() }
+  if not @game.is_won() { @set_draft(@draft + [letter]) }
+}
+
+// With nothing left to erase, this takes the last word off the worm and makes it the draft.
+pub fn App.erase(edit self) {
+  @notice = none
+  if @draft.pop() is none and @game.take_back() is some(word) { @draft = word }
+}
+
+pub fn App.clear_draft(edit self) { @set_draft([]) }
+
+pub fn App.play_draft(edit self) {
+  claim if @notice is some(:refused(_, _)) { @game == old @game }
+
+  if @draft.is_empty() { return }
+  word = @draft
+  @clear_draft()
+  @game.play(word) catch refusal { @notice = :refused(word, refusal) }
+}
+
+pub fn App.restart(edit self) {
+  @game = Game.new(@game.worm.garden, @game.bank)
+  @clear_draft()
+}
+
+pub fn App.next_garden(edit self) {
+  if @number < Int.max_value() { self = App.new(@number + 1) }
+}

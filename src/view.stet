@@ -1,21 +1,35 @@
 // What the screen shows, and what each key does.
 import extra/term_ui as ui
-import extra/tui { Event }
+import extra/tui { Event, Frame, Run, Style }
 import ./app { App }
-import ./steering
+import ./bank_view
+import ./board
+import ./game { Refusal }
+import ./steering { Word, capitals }
+import ./worm { Obstacle }
+
+const page_columns = 76
+
+// The title is above the garden, and the draft, the status, the legend and the keys are below it.
+const rows_around_garden = 6
+
+const plain = Style {}
+const faint = Style { dim: true }
+const strong = Style { bold: true }
 
 // This runs again after every key or timer, so change the state only inside a handler.
 pub fn show(edit app: App) {
   ui.intercept_keys(event => handle_key(edit app, event))
-  ui.label("Words That Wriggle")
-  ui.label("> {steering.capitals(app.draft)}")
-  ui.label("  " + app.draft.map(letter => steering.turn_for(letter).arrow).join(""))
+  ui.canvas((edit screen) => put_centered(edit screen, page(app)))
 }
 
 // Returns false for a key that the game has no use for, such as Ctrl-C.
 fn handle_key(edit app: App, event: Event) -> Bool {
   match event {
     :key(:char('q'), :ctrl) => ui.quit()
+    :key(:char('r'), :ctrl) => app.restart()
+    :key(:enter, _) if app.game.is_won() => app.next_garden()
+    :key(:enter | :char(' '), _) => app.play_draft()
     :key(:backspace, _) => app.erase()
     :key(:escape, _) => app.clear_draft()
     :key(:char(char), :plain | :shift) => {
@@ -26,4 +40,105 @@ fn handle_key(edit app: App, event: Event) -> Bool {
   }
 
   true
+}
+
+fn put_centered(edit screen: Frame, page: Frame) {
+  if screen.columns < page.columns or screen.rows < page.rows {
+    screen.put(0, 0, "This garden needs a bigger window:", plain)
+    screen.put(0, 1, "{page.columns} columns by {page.rows} rows.", plain)
+    return
+  }
+
+  screen.put_frame((screen.columns - page.columns) / 2, (screen.rows - page.rows) / 2, page)
+}
+
+fn page(app: App) -> Frame {
+  garden = board.draw(app.game, app.draft)
+  var frame = Frame.new((page_columns, garden.rows + rows_around_garden))
+  frame.put_row(1, 0, title(app))
+  frame.put_frame(0, 1, garden)
+
+  bank_column = garden.columns + 2
+  frame.put_frame(bank_column, 1, bank_view.draw(app, (page_columns - bank_column, garden.rows)))
+
+  below = garden.rows + 1
+  frame.put_row(1, below, prompt(app))
+  frame.put_row(1, below + 1, [status(app)])
+  frame.put_row(1, below + 2, bank_view.legend())
+  frame.put(1, below + 3, "Enter play   Backspace erase or take back   Esc clear", faint)
+  frame.put(1, below + 4, "Ctrl-R restart   Ctrl-Q quit", faint)
+  frame
+}
+
+fn title(app: App) -> List<Run> {
+  left = app.game.worm.squares_left()
+  [
+    Run { text: "Words That Wriggle", style: Style { color: :green, bold: true } },
+    Run { text: "   Garden {app.number}", style: strong },
+    Run { text: "   {left.with_noun("square", "squares")} left", style: faint },
+  ]
+}
+
+fn prompt(app: App) -> List<Run> {
+  if app.game.is_won() { return [] }
+  [Run { text: "> {quote(app.draft)}", style: strong }, Run { text: "_", style: faint }]
+}
+
+// Shows just the end of a word that's too long to share a line.
+fn quote(word: Word) -> Text {
+  shown = word.last_items(20)
+  if shown.size < word.size { "…{capitals(shown)}" } else { capitals(word) }
+}
+
+fn status(app: App) -> Run {
+  if app.notice is some(:refused(word, refusal)) {
+    return Run { text: "Refused: {quote(word)} {reason(refusal)}.", style: Style { color: :red } }
+  }
+
+  if app.game.is_won() {
+    text = "The garden is full! Press Enter for the next one."
+    return Run { text, style: Style { color: :green, bold: true } }
+  }
+
+  if app.game.worm.ghost(app.draft).bump is some(bump) {
+    return Run { text: "That {collision(bump.obstacle)}.", style: Style { color: :yellow } }
+  }
+
+  Run { text: advice(app) }
+}
+
+fn advice(app: App) -> Str {
+  game = app.game
+  if game.bank.has(app.draft) { return "That fits. Press Enter to grow the worm." }
+  if not game.bank.any(word => word.starts_with(app.draft)) {
+    return "No word in the bank begins like that."
+  }
+
+  if not app.draft.is_empty() { return "" }
+  if game.bank.all(word => game.worm.ghost(word).bump is not none) {
+    return "No word fits here. Press Backspace to take the last one back."
+  }
+
+  if not game.played.is_empty() { return "" }
+  if game.worm.garden.rows.any(row => row.any(ground => ground is :fixed(_))) {
+    return "Fill the garden. A square like [E] has to be crossed by that very letter."
+  }
+
+  "Type words from the bank to fill the garden. Each letter steers the worm."
+}
+
+fn reason(refusal: Refusal) -> Text {
+  match refusal {
+    :not_in_bank => "isn't in the bank"
+    :blocked(bump) => collision(bump.obstacle)
+  }
+}
+
+fn collision(obstacle: Obstacle) -> Text {
+  match obstacle {
+    :fence => "runs into the fence"
+    :stone => "runs into a stone"
+    :itself => "makes the worm cross itself"
+    :other_letter(letter) => "doesn't match the fixed letter {capitals([letter])}"
+  }
 }

@@ -1,20 +1,74 @@
-// A Session runs the view with no terminal.
+// A Session runs the view with no terminal. Garden 1 is filled by WHEEL, CURLY and NEAT.
+import ./puzzle { Number, Puzzle }
 
-// Returns the text on the screen after these keys are typed.
-fn screen_after(keys: Str) -> Text {
-  var app = App.new(), session = ui.Session.new((80, 24))
-  session.send_keys(keys)
-  frame = session.render((edit provider) => with ui.View = edit provider { show(edit app) })
-  frame.text()
+type Player { app: App, session: ui.Session }
+
+fn Player.new(number: Number, size: (Int, Int) = (80, 24)) -> Player {
+  Player { app: App.new(number), session: ui.Session.new(size) }
 }
 
-test "each letter is shown with its turn" {
-  expect screen_after("Worm").contains("> WORM") and screen_after("Worm").contains("↱↑↱↰")
+// Returns the text on the screen after these keys are typed.
+fn Player.press(edit self, keys: Str) -> Text {
+  @session.send_keys(keys, uses_alt: false)
+  @session.render((edit provider) => with ui.View = edit provider { show(edit @app) }).text()
+}
+
+fn screen_after(keys: Str, number: Number = 1) -> Text {
+  var player = Player.new(number)
+  player.press(keys)
+}
+
+test "the first screen has the bank, each word's turns and the key to them" {
+  expect screen_after("")
+    .contains(each("Garden 1   14 squares left", "WHEEL ↱↰↑↑↰", "↑ ahead AEIOU"))
+}
+
+test "a ghost follows the typing, and Enter or Space makes it the worm" {
+  typed = screen_after("Wheel")
+  expect typed.contains("> WHEEL_") and typed.contains("░W░") and typed.contains("14 squares left")
+  played = screen_after(each("wheel\r", "wheel "))
+  expect played.contains("> _") and not played.contains("░") and played.contains("9 squares left")
 }
 
 test "keys that aren't letters type nothing" { expect screen_after("a1é-b") == screen_after("ab") }
 
-test "Backspace erases a letter, and Esc the whole word" {
+test "Backspace erases a letter, Esc the whole word, and Ctrl-R the whole worm" {
   expect screen_after("ab\x7f") == screen_after("a")
-  expect screen_after("ab\x1b") == screen_after("")
+  expect screen_after(each("ab\x1b", "wheel\rcurly\rne\x12", "\x7f", "\r")) == screen_after("")
+}
+
+test "Backspace takes the last word back to be edited" {
+  expect screen_after("wheel\rcurly\r\x7f") == screen_after("wheel\rcurly")
+}
+
+test "a refusal says why, and changes nothing else" {
+  (word, why) = each(("whee", "WHEE isn't in the bank"), ("neat", "NEAT runs into the fence"))
+  expect screen_after("{word}\r").contains("Refused: {why}.")
+  expect screen_after("{word}\r\x1b") == screen_after("")
+}
+
+test "a very long draft shows its end" {
+  expect screen_after("a".repeat(500) + "z\r").contains("AAZ isn't in the bank.")
+}
+
+test "a full garden takes no more letters, and Enter goes on to the next" {
+  expect screen_after("wheel curly neat ").contains("The garden is full!")
+  expect screen_after("wheel curly neat abc") == screen_after("wheel curly neat ")
+  expect screen_after("wheel curly neat \r") == screen_after("", 2)
+}
+
+test "each garden shows its whole bank in 80 by 24, and can be won by typing" {
+  set_time_limit(120s)
+  number = each(1..=20)
+  puzzle = Puzzle.numbered(number)
+  var player = Player.new(number)
+  shown = player.press("").words().list()
+  for word in puzzle.bank { expect shown.has(capitals(word)) }
+  keys = puzzle.solution.map(word => "{capitals(word)}\r").join("")
+  expect player.press(keys).contains("The garden is full!")
+}
+
+test "a window that's too small says what it needs" {
+  var player = Player.new(1, each((75, 24), (80, 16)))
+  expect player.press("").contains("76 columns by 17 rows")
 }

@@ -30,8 +30,10 @@ fn main() {
   terminal = Exec.stream(child, :input) else panic("it has no terminal")
   var screen = tui.Pane.new(80, 24, 0)
   wait_for(terminal, edit screen, "Words That Wriggle")
-  terminal.add("worm".bytes)
-  wait_for(terminal, edit screen, "> WORM")
+  terminal.add("wheel".bytes)
+  wait_for(terminal, edit screen, "░W░")
+  terminal.add("\rcurly\rneat\r".bytes)
+  wait_for(terminal, edit screen, "The garden is full!")
   terminal.add("\x11".bytes)
 
   // Read to the end, since it can't end while the terminal's buffer is full.
