@@ -12,6 +12,8 @@ pub type App {
   pub readonly game: Game,
   pub readonly draft: Word = [],
   pub readonly notice: Notice? = none,
+  // The worms in other gardens, which wait there until the player comes back.
+  put_aside: Map<Number, Game> = Map(),
 }
 
 pub fn App.new(number: Number) -> App { App { number, game: Puzzle.numbered(number).start() } }
@@ -46,6 +48,13 @@ pub fn App.restart(edit self) {
   @clear_draft()
 }
 
-pub fn App.next_garden(edit self) {
-  if @number < Int.max_value() { self = App.new(@number + 1) }
+// Goes this many gardens on, or back if it's negative. There's no garden before the first.
+pub fn App.move_by(edit self, gardens: Int) {
+  number = @number.checked_add(gardens) else return
+  if number < 1 { return }
+
+  if not @game.played.is_empty() { @put_aside[@number] = @game }
+  @game = @put_aside.swap_remove(number) else Puzzle.numbered(number).start()
+  @number = number
+  @clear_draft()
 }

@@ -1,4 +1,4 @@
-// wriggle
+// wriggle [GARDEN]
 //
 // Runs the puzzle on the terminal until the player quits.
 import cli
@@ -7,10 +7,15 @@ import screen_io { ScreenIo }
 import terminal
 import extra/term_ui as ui
 import ./app { App }
+import ./puzzle
 import ./view
 
 // Steer a worm around a garden by typing words.
-data Options is cli.Cli {}
+data Options {
+  garden: puzzle.Number = 1,  // the number of the garden to start in
+}
+
+Options is cli.Cli { garden as "GARDEN" }
 
 // How long the program has to finish after a signal such as SIGTERM.
 const time_to_stop = 5s
@@ -32,10 +37,15 @@ fn run_on_screen(edit app: App) -> ui.Ending {
 }
 
 fn main() -> u8 {
-  _ = cli.read<Options>("wriggle") catch e { return cli.report(e) }
-  var app = App.new(1)
+  options = cli.read<Options>("wriggle") catch e { return cli.report(e) }
+  var app = App.new(options.garden)
   ending = run_on_screen(edit app) catch e {
     return io.report(1, "wriggle: can't use the terminal: {e}")
+  }
+
+  // Nothing is saved, so this is how the player picks up again.
+  if app.number > 1 {
+    Console.print("To come back to this garden, run: wriggle {app.number}")
   }
 
   match ending {

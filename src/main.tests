@@ -36,3 +36,15 @@ test "it says so if there's no terminal" {
   Terminal.attached = false
   expect main() == 1 and Log.lines.any(line => line.contains("can't use the terminal"))
 }
+
+test "it starts in the garden that's asked for, and says how to come back" {
+  run_as_written()
+  Env.arguments = ["4"]
+  Stdin.after(1s, "\x1b[6~\x11")
+  expect main() == 0 and Stdout.out.ends_with("To come back to this garden, run: wriggle 5\n")
+}
+
+test "a garden's number is a whole number from 1" {
+  Env.arguments = [each("0", "-3", "two", "9223372036854775808")]
+  expect main() == 2 and Stdout.out.is_empty()
+}

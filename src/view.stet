@@ -28,7 +28,9 @@ fn handle_key(edit app: App, event: Event) -> Bool {
   match event {
     :key(:char('q'), :ctrl) => ui.quit()
     :key(:char('r'), :ctrl) => app.restart()
-    :key(:enter, _) if app.game.is_won() => app.next_garden()
+    :key(:enter, _) if app.game.is_won() => app.move_by(1)
+    :key(:page_down, _) => app.move_by(1)
+    :key(:page_up, _) => app.move_by(-1)
     :key(:enter | :char(' '), _) => app.play_draft()
     :key(:backspace, _) => app.erase()
     :key(:escape, _) => app.clear_draft()
@@ -66,7 +68,7 @@ fn page(app: App) -> Frame {
   frame.put_row(1, below + 1, [status(app)])
   frame.put_row(1, below + 2, bank_view.legend())
   frame.put(1, below + 3, "Enter play   Backspace erase or take back   Esc clear", faint)
-  frame.put(1, below + 4, "Ctrl-R restart   Ctrl-Q quit", faint)
+  frame.put(1, below + 4, "PgUp PgDn change garden   Ctrl-R restart   Ctrl-Q quit", faint)
   frame
 }
 

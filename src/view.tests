@@ -72,3 +72,18 @@ test "a window that's too small says what it needs" {
   var player = Player.new(1, each((75, 24), (80, 16)))
   expect player.press("").contains("76 columns by 17 rows")
 }
+
+const page_up = "\x1b[5~"
+const page_down = "\x1b[6~"
+
+test "Page Up and Page Down change the garden, and stop at each end" {
+  expect screen_after(page_down) == screen_after("", 2)
+  expect screen_after(page_up, each(1, 2)) == screen_after("")
+  expect screen_after(page_down, Int.max_value()) == screen_after("", Int.max_value())
+}
+
+test "a worm waits in its garden, as it was last left" {
+  away_and_back = page_down + page_up
+  expect screen_after("wheel\r{away_and_back}") == screen_after("wheel\r")
+  expect screen_after("wheel\r{away_and_back}\x12{away_and_back}") == screen_after("")
+}
