@@ -6,6 +6,8 @@ import ./steering { Letter, Word }
 // Something to tell the player, until the next thing that they do.
 pub type Notice = refused(Word, Refusal)
 
+pub type Direction = next | previous
+
 // `draft` is the word that's being typed.
 pub type App {
   pub readonly number: Number,
@@ -24,6 +26,20 @@ pub fn App.type_letter(edit self, letter: Letter) {
   claim @game == old @game
 
   if not @game.is_won() { @set_draft(@draft + [letter]) }
+}
+
+// Makes the next or the previous word of the bank the draft, so that its ghost can be seen.
+pub fn App.browse(edit self, direction: Direction) {
+  claim @game == old @game
+
+  if @game.is_won() { return }
+  bank = @game.bank
+  word = match direction {
+    :next => bank.first_where(word => word > @draft) else bank.first()
+    :previous => bank.last_where(word => word < @draft) else bank.last()
+  }
+
+  @set_draft(word else panic("a bank holds its solution"))
 }
 
 // With nothing left to erase, this takes the last word off the worm and makes it the draft.

@@ -32,6 +32,8 @@ fn handle_key(edit app: App, event: Event) -> Bool {
     :key(:page_down, _) => app.move_by(1)
     :key(:page_up, _) => app.move_by(-1)
     :key(:enter | :char(' '), _) => app.play_draft()
+    :key(:down | :tab, :plain) => app.browse(:next)
+    :key(:up, :plain) | :key(:tab, :shift) => app.browse(:previous)
     :key(:backspace, _) => app.erase()
     :key(:escape, _) => app.clear_draft()
     :key(:char(char), :plain | :shift) => {
@@ -67,7 +69,12 @@ fn page(app: App) -> Frame {
   frame.put_row(1, below, prompt(app))
   frame.put_row(1, below + 1, [status(app)])
   frame.put_row(1, below + 2, bank_view.legend())
-  frame.put(1, below + 3, "Enter play   Backspace erase or take back   Esc clear", faint)
+  frame.put(
+    1,
+    below + 3,
+    "Enter play   Backspace erase or take back   Esc clear   ↑ ↓ try words",
+    faint,
+  )
   frame.put(1, below + 4, "PgUp PgDn change garden   Ctrl-R restart   Ctrl-Q quit", faint)
   frame
 }

@@ -87,3 +87,12 @@ test "a worm waits in its garden, as it was last left" {
   expect screen_after("wheel\r{away_and_back}") == screen_after("wheel\r")
   expect screen_after("wheel\r{away_and_back}\x12{away_and_back}") == screen_after("")
 }
+
+const up = "\x1b[A"
+const down = "\x1b[B"
+
+test "the arrows go around the bank, from whatever has been typed" {
+  expect screen_after(each(down, down.repeat(5), up.repeat(4))) == screen_after("curly")
+  expect screen_after(each(up, "w\t", "curly\x1b[Z")) == screen_after("wheel")
+  expect screen_after("wheel curly neat {down}\x7f") == screen_after("wheel curly neat")
+}
