@@ -1,10 +1,11 @@
 // The state of the interface, and what the player can do to it.
 import ./game { Game, Refusal }
+import ./hints { Hint }
 import ./puzzle { Number, Puzzle }
 import ./steering { Letter, Word }
 
 // Something to tell the player, until the next thing that they do.
-pub type Notice = refused(Word, Refusal)
+pub type Notice = refused(Word, Refusal) | hint(Hint)
 
 pub type Direction = next | previous
 
@@ -57,6 +58,14 @@ pub fn App.play_draft(edit self) {
   word = @draft
   @clear_draft()
   @game.play(word) catch refusal { @notice = :refused(word, refusal) }
+}
+
+pub fn App.ask_for_hint(edit self) {
+  claim @game == old @game
+
+  hint = hints.hint_for(@game) else return
+  @clear_draft()
+  @notice = :hint(hint)
 }
 
 pub fn App.restart(edit self) {

@@ -5,6 +5,7 @@ import ./app { App }
 import ./bank_view
 import ./board
 import ./game { Refusal }
+import ./hints { Hint }
 import ./steering { Word, capitals }
 import ./worm { Obstacle }
 
@@ -34,6 +35,7 @@ fn handle_key(edit app: App, event: Event) -> Bool {
     :key(:enter | :char(' '), _) => app.play_draft()
     :key(:down | :tab, :plain) => app.browse(:next)
     :key(:up, :plain) | :key(:tab, :shift) => app.browse(:previous)
+    :key(:char('?'), _) => app.ask_for_hint()
     :key(:backspace, _) => app.erase()
     :key(:escape, _) => app.clear_draft()
     :key(:char(char), :plain | :shift) => {
@@ -75,7 +77,7 @@ fn page(app: App) -> Frame {
     "Enter play   Backspace erase or take back   Esc clear   ↑ ↓ try words",
     faint,
   )
-  frame.put(1, below + 4, "PgUp PgDn change garden   Ctrl-R restart   Ctrl-Q quit", faint)
+  frame.put(1, below + 4, "? hint   PgUp PgDn change garden   Ctrl-R restart   Ctrl-Q quit", faint)
   frame
 }
 
@@ -102,6 +104,10 @@ fn quote(word: Word) -> Text {
 fn status(app: App) -> Run {
   if app.notice is some(:refused(word, refusal)) {
     return Run { text: "Refused: {quote(word)} {reason(refusal)}.", style: Style { color: :red } }
+  }
+
+  if app.notice is some(:hint(hint)) {
+    return Run { text: "Hint: {hint_text(hint)}.", style: Style { color: :yellow } }
   }
 
   if app.game.is_won() {
@@ -134,6 +140,14 @@ fn advice(app: App) -> Str {
   }
 
   "Type words from the bank to fill the garden. Each letter steers the worm."
+}
+
+fn hint_text(hint: Hint) -> Text {
+  match hint {
+    :play(word) => "try {capitals(word)}"
+    :take_back(words) =>
+      "it can't be filled from here. Take back {words.with_noun("word", "words")}"
+  }
 }
 
 fn reason(refusal: Refusal) -> Text {

@@ -96,3 +96,10 @@ test "the arrows go around the bank, from whatever has been typed" {
   expect screen_after(each(up, "w\t", "curly\x1b[Z")) == screen_after("wheel")
   expect screen_after("wheel curly neat {down}\x7f") == screen_after("wheel curly neat")
 }
+
+test "? gives a hint, until the next key" {
+  expect screen_after("ne?").contains("Hint: try WHEEL.")
+  expect screen_after("jar\r?").contains("Take back 1 word.")
+  expect screen_after("?w") == screen_after("w")
+  expect screen_after("wheel curly neat ?") == screen_after("wheel curly neat ")
+}

@@ -1,0 +1,33 @@
+// Works out a hint from the worm as it is, which needn't be on the way to the known solution.
+import ./game { Game }
+import ./steering { Word }
+
+pub type Hint = play(Word) | take_back(words: Int)
+
+// Returns none if the garden is full already.
+pub fn hint_for(game: Game) -> Hint? {
+  if game.is_won() { return none }
+
+  var trial = copy game
+  if winning_word(edit trial) is some(word) { return :play(word) }
+  while trial.take_back() is not none {
+    if winning_word(edit trial) is not none {
+      return :take_back(game.played.size - trial.played.size)
+    }
+  }
+
+  panic("every garden can be filled from its burrow")
+}
+
+// Returns a word after which the garden can still be filled, and leaves the game as it was. So few
+// words fit at each point that it can try every sequence.
+fn winning_word(edit game: Game) -> Word? {
+  for word in copy game.bank {
+    game.play(word) catch _ { continue }
+    wins = game.is_won() or winning_word(edit game) is not none
+    _ = game.take_back()
+    if wins { return word }
+  }
+
+  none
+}
