@@ -15,6 +15,8 @@ pub type App {
   pub readonly game: Game,
   pub readonly draft: Word = [],
   pub readonly notice: Notice? = none,
+  // How far the flowers have spread along a worm that fills its garden.
+  pub readonly flowers: Size = 0,
   // The worms in other gardens, which wait there until the player comes back.
   put_aside: Map<Number, Game> = Map(),
 }
@@ -57,6 +59,7 @@ pub fn App.play_draft(edit self) {
   if @draft.is_empty() { return }
   word = @draft
   @clear_draft()
+  @flowers = 0
   @game.play(word) catch refusal { @notice = :refused(word, refusal) }
 }
 
@@ -67,6 +70,10 @@ pub fn App.ask_for_hint(edit self) {
   @clear_draft()
   @notice = :hint(hint)
 }
+
+pub fn App.is_flowering(self) -> Bool { @game.is_won() and @flowers < @game.worm.body.size }
+
+pub fn App.add_flower(edit self) { @flowers += 1 }
 
 pub fn App.restart(edit self) {
   @game = Game.new(@game.worm.garden, @game.bank)

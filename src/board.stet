@@ -16,6 +16,9 @@ const pale = Color.numbered(252)
 // Words take these in turn, so that each can be picked out along the worm.
 const pinks = [Color.numbered(217), Color.numbered(211)]
 
+const petals = [gold, Color.numbered(117), Color.numbered(231), Color.numbered(177)]
+const corners = [(-2, -1), (2, -1), (-2, 1), (2, 1)]
+
 fn on_soil(color: Color) -> Style { Style { color, background: soil } }
 
 // Returns the columns and rows that the garden takes on the screen, with its fence.
@@ -34,6 +37,16 @@ pub fn draw(game: Game, draft: [Letter]) -> Frame {
   draw_worm(edit frame, game)
   if not game.is_won() { draw_ghost(edit frame, game, game.worm.ghost(draft)) }
   frame
+}
+
+// When the garden is full, flowers come up along the worm from its tail, one segment at each beat.
+pub fn draw_flowers(edit frame: Frame, game: Game, beats: Size) {
+  for at, segment in game.worm.body.first_items(beats) {
+    // Nothing else is drawn at the corners of a square.
+    (column, row) = center_of(segment.pose.spot)
+    (across, down) = corners[Int(segment.letter) % corners.size]
+    frame.put(column + across, row + down, "✿", on_soil(petals[at % petals.size]))
+  }
 }
 
 fn draw_fence(edit frame: Frame) {

@@ -14,6 +14,8 @@ const page_columns = 76
 // The title is above the garden, and the draft, the status, the legend and the keys are below it.
 const rows_around_garden = 6
 
+const flower_beat = 50ms
+
 const plain = Style {}
 const faint = Style { dim: true }
 const strong = Style { bold: true }
@@ -21,6 +23,7 @@ const strong = Style { bold: true }
 // This runs again after every key or timer, so change the state only inside a handler.
 pub fn show(edit app: App) {
   ui.intercept_keys(event => handle_key(edit app, event))
+  if app.is_flowering() and ui.every("flowers", flower_beat) { app.add_flower() }
   ui.canvas((edit screen) => put_centered(edit screen, page(app)))
 }
 
@@ -59,7 +62,9 @@ fn put_centered(edit screen: Frame, page: Frame) {
 }
 
 fn page(app: App) -> Frame {
-  garden = board.draw(app.game, app.draft)
+  var garden = board.draw(app.game, app.draft)
+  if app.game.is_won() { board.draw_flowers(edit garden, app.game, app.flowers) }
+
   var frame = Frame.new((page_columns, garden.rows + rows_around_garden))
   frame.put_row(1, 0, title(app))
   frame.put_frame(0, 1, garden)

@@ -103,3 +103,15 @@ test "? gives a hint, until the next key" {
   expect screen_after("?w") == screen_after("w")
   expect screen_after("wheel curly neat ?") == screen_after("wheel curly neat ")
 }
+
+test "flowers come up after a win, and go when a word is taken back" {
+  var player = Player.new(1)
+  expect not player.press("wheel curly neat ").contains("✿")
+  for _ in 0..20 {
+    player.session.advance(flower_beat)
+    expect player.press("").contains("✿")
+  }
+
+  expect player.session.next_timeout() is none
+  expect player.press("\x7f") == screen_after("wheel curly neat")
+}
