@@ -11,18 +11,21 @@ const row_pitch = 2
 
 const soil = Color.numbered(234)
 const gold = Color.numbered(220)
-const pale = Color.numbered(252)
+const white = Color.numbered(231)
+const faded_pink = Color.numbered(132)
 
 // Words take these in turn, so that each can be picked out along the worm.
 const pinks = [Color.numbered(217), Color.numbered(211)]
 
-const petals = [gold, Color.numbered(117), Color.numbered(231), Color.numbered(177)]
+const petals = [gold, Color.numbered(117), white, Color.numbered(177)]
 const corners = [(-2, -1), (2, -1), (-2, 1), (2, 1)]
 
 fn on_soil(color: Color) -> Style { Style { color, background: soil } }
 
+fn bold(color: Color) -> Style { Style { ..on_soil(color), bold: true } }
+
 // Returns the columns and rows that the garden takes on the screen, with its fence.
-pub fn size_of(garden: Garden) -> (Int, Int) {
+fn size_of(garden: Garden) -> (Int, Int) {
   (garden.rows[0].size * column_pitch + 4, garden.rows.size * row_pitch + 3)
 }
 
@@ -85,18 +88,20 @@ fn solid(color: Color) -> Style { Style { ..on_soil(color), reverse: true } }
 
 fn draw_ghost(edit frame: Frame, game: Game, ghost: Ghost) {
   for segment in ghost.path {
-    style = on_soil(if is_on_fixed_letter(game, segment) { gold } else { pale })
-    put_joint(edit frame, segment.pose, "░", on_soil(pale))
-    put_square(edit frame, segment.pose.spot, "░{capitals([segment.letter])}░", style)
+    put_joint(edit frame, segment.pose, "░", on_soil(faded_pink))
+    put_square(edit frame, segment.pose.spot, "░░░", on_soil(faded_pink))
+    (column, row) = center_of(segment.pose.spot)
+    color = if is_on_fixed_letter(game, segment) { gold } else { white }
+    frame.put(column, row, capitals([segment.letter]), bold(color))
   }
 
   tip = ghost.path.last()?.pose else game.worm.head()
   if ghost.bump is some(bump) {
     (column, row) = gap_beside(tip.spot, bump.segment.pose.heading)
-    frame.put(column, row, "✗", Style { ..on_soil(:numbered(203)), bold: true })
+    frame.put(column, row, "✗", bold(:numbered(203)))
   } else {
     (column, row) = gap_beside(tip.spot, tip.heading)
-    frame.put(column, row, tip.heading.arrow, Style { ..on_soil(:numbered(231)), bold: true })
+    frame.put(column, row, tip.heading.arrow, bold(white))
   }
 }
 
