@@ -19,9 +19,11 @@ pub fn hint_for(game: Game) -> Hint? {
   panic("every garden can be filled from its burrow")
 }
 
-// Returns a word after which the garden can still be filled, and leaves the game as it was. So few
-// words fit at each point that it can try every sequence.
+// Returns a word after which the garden can still be filled, and leaves the game as it was. It
+// tries every sequence of words, but drops one as soon as it has walled a square off.
 fn winning_word(edit game: Game) -> Word? {
+  if game.worm.reach().size - 1 < game.worm.squares_left() { return none }
+
   for word in copy game.bank {
     game.play(word) catch _ { continue }
     wins = game.is_won() or winning_word(edit game) is not none

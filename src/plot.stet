@@ -90,21 +90,15 @@ pub fn Route.extended(take self, word: Word) -> Route {
 // Rates a route that isn't finished. Squares that the head can still reach count, but dead ends
 // don't, since the worm can only fill one of them. Covered squares count for a little more.
 fn promise(worm: Worm) -> Int {
-  var reached: List<Spot> = [worm.head().spot], done = 0, dead_ends = 0
-  while done < reached.size {
-    exits = neighbors(reached[done]).filter(spot => is_free(worm, spot))
-    if exits.size <= 1 { dead_ends += 1 }
-    for spot in exits { reached.push_unique(spot) }
-    done += 1
-  }
-
+  reached = worm.reach()
+  dead_ends = reached.count(spot => worm.exits_from(spot).size <= 1)
   5 * worm.body.size + 4 * (reached.size - dead_ends)
 }
 
 // Rates a route as if it were finished. Fewer stones are better, and so are scattered ones.
 fn clutter(worm: Worm) -> Int {
   stones = missed_spots(worm)
-  stones.sum(stone => 2 + neighbors(stone).count(spot => stones.has(spot)))
+  stones.sum(stone => 2 + stone.neighbors().count(spot => stones.has(spot)))
 }
 
 pub fn missed_spots(worm: Worm) -> List<Spot> {
@@ -115,9 +109,3 @@ pub fn missed_spots(worm: Worm) -> List<Spot> {
 
   spots.filter(spot => not worm.covers(spot))
 }
-
-fn is_free(worm: Worm, spot: Spot) -> Bool {
-  worm.garden.ground_at(spot) == :soil and not worm.covers(spot)
-}
-
-fn neighbors(spot: Spot) -> List<Spot> { Heading.all.map(heading => spot.toward(heading)) }

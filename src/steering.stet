@@ -74,6 +74,8 @@ pub fn Spot.toward(self, heading: Heading) -> Spot {
   Spot { column: @column + heading.across, row: @row + heading.down }
 }
 
+pub fn Spot.neighbors(self) -> List<Spot> { Heading.all.map(heading => @toward(heading)) }
+
 // Where the worm's head is, and which way it faces.
 pub data Pose { spot: Spot, heading: Heading }
 

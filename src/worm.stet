@@ -103,3 +103,19 @@ pub fn Worm.squares_left(self) -> Int {
   open_squares = @garden.rows.sum(row => row.count(ground => ground is not :stone))
   open_squares - @body.size - 1  // The tail covers the burrow.
 }
+
+// Returns the head's square, and every square left to fill that isn't walled off from it.
+pub fn Worm.reach(self) -> List<Spot> {
+  var reached: List<Spot> = [@head().spot], done = 0
+  while done < reached.size {
+    for spot in @exits_from(reached[done]) { reached.push_unique(spot) }
+    done += 1
+  }
+
+  reached
+}
+
+pub fn Worm.exits_from(self, spot: Spot) -> List<Spot> {
+  spot.neighbors()
+    .filter(next => @garden.ground_at(next) is some(:soil | :fixed(_)) and not @covers(next))
+}

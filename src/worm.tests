@@ -50,3 +50,10 @@ test "the garden is full once its soil and its fixed letters are covered" {
   worm.shrink(1)
   expect worm.squares_left() == 1 and not worm.fills_garden()
 }
+
+test "the head can reach fixed letters, but not what the worm has walled off" {
+  var worm = worm_in([">.T", "...", "#.#"])
+  expect worm.reach().size == 7
+  worm.grow(word_of("ana"))
+  expect worm.reach() == [Spot { column: 1, row: 2 }]
+}
