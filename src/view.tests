@@ -115,3 +115,37 @@ test "flowers come up after a win, and go when a word is taken back" {
   expect player.session.next_timeout() is none
   expect player.press("\x7f") == screen_after("wheel curly neat")
 }
+
+table Press | keys: Str {
+  next_word | down
+  last_word | up
+  enter     | "\r"
+  backspace | "\x7f"
+  escape    | "\x1b"
+  letter    | "e"
+  hint      | "?"
+  restart   | "\x12"
+  win       | "\x12wheel curly neat "
+}
+
+test "whatever is pressed, the worm only grows into the ghost that was shown" (
+  presses: List<Press>,
+) {
+  var player = Player.new(1)
+  for press in presses {
+    before = player.app
+    shown = player.press(press.keys)
+    expect shown.contains("Words That Wriggle")
+
+    after = player.app
+    if after.number != 1 { return }
+    match press {
+      :enter if after.game != before.game => {
+        ghost = before.game.worm.ghost(before.draft)
+        expect ghost.bump is none and after.game.worm.body == before.game.worm.body + ghost.path
+      }
+      :backspace | :restart | :win => {}
+      else => expect after.game == before.game
+    }
+  }
+}

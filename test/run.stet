@@ -1,17 +1,41 @@
-// Types into the built program, PROGRAM, on a terminal of its own, and checks what it draws.
-//
-// Keep this to starting, a key or two and quitting. Test whole screens with a ui.Session.
+// Plays the highest-numbered garden to a win in the built program, PROGRAM, on a terminal of its
+// own.
 import exec
 import net
 import settings
 import tasks
 import extra/tui
 
-// Plays the program's output on `screen`, which is a terminal emulator, until that shows `text`.
-fn wait_for(terminal: net.Conn, edit screen: tui.Pane, text: Str) {
-  while not screen.frame(0).text().contains(text) {
-    output = tasks.limit_waits(10s, () => terminal.next()) catch _ { none }
-    _ = screen.push(output else panic("it didn't show {text}, but {screen.frame(0).text()}"))
+const full = "The garden is full!"
+
+// Plays the program's output on `screen`, which is a terminal emulator, until its text is ready.
+fn wait_until(terminal: net.Conn, edit screen: tui.Pane, is_ready: fn(Str) -> Bool) -> Text {
+  loop {
+    text = screen.frame(0).text()
+    if is_ready(text) { return text }
+    output = tasks.limit_waits(30s, () => terminal.next()) catch _ { none }
+    _ = screen.push(output else panic("it got no further than {text}"))
+  }
+}
+
+// Returns the word that the screen's hint suggests, once the whole hint is there.
+fn hinted_word(text: Str) -> Str? {
+  (_, some(rest)) = text.cut_text("Hint: try ") else return none
+  (word, some(_)) = rest.cut('.') else return none
+  word
+}
+
+// Asks for hints and types them until the garden is full.
+fn follow_hints(terminal: net.Conn, edit screen: tui.Pane) {
+  loop {
+    terminal.add("?".bytes)
+    hint = wait_until(terminal, edit screen, text => hinted_word(text) is not none)
+    word = hinted_word(hint) else panic("it was just shown")
+    terminal.add(word.bytes)
+    _ = wait_until(terminal, edit screen, text => text.contains("That fits."))
+    terminal.add("\r".bytes)
+    shown = wait_until(terminal, edit screen, text => text.contains("> _") or text.contains(full))
+    if shown.contains(full) { return }
   }
 }
 
@@ -25,15 +49,13 @@ fn main() {
     input_permit: exec.any_input(),
   }
 
-  // To pass arguments, write "{program} ARG" in place of `program`.
-  :started(child) = exec.start(program, options) else panic("it didn't start")
+  :started(child) =
+    exec.start("{program} 9223372036854775807", options) else panic("it didn't start")
   terminal = Exec.stream(child, :input) else panic("it has no terminal")
   var screen = tui.Pane.new(80, 24, 0)
-  wait_for(terminal, edit screen, "Words That Wriggle")
-  terminal.add("wheel".bytes)
-  wait_for(terminal, edit screen, "░W░")
-  terminal.add("\rcurly\rneat\r".bytes)
-  wait_for(terminal, edit screen, "The garden is full!")
+  _ = wait_until(terminal, edit screen, text => text.contains("Word bank"))
+  follow_hints(terminal, edit screen)
+  _ = wait_until(terminal, edit screen, text => text.contains("✿"))
   terminal.add("\x11".bytes)
 
   // Read to the end, since it can't end while the terminal's buffer is full.
