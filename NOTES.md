@@ -16,3 +16,14 @@
 5. I win exactly when the garden is full, whichever bank words I used.
 6. Every garden that I'm given can be filled with the words in its bank.
 7. The ghost shows just where the worm will go.
+
+## Other rules
+- The worm's tail starts in a burrow by the fence, facing inward. That square counts as filled.
+- Any letters can be typed, and have a ghost. A word is only refused when it's played, and is then
+  cleared.
+- A bank is in alphabetical order. Besides the solution it has decoys, which each fit somewhere.
+- Stones take up at most a quarter of a garden.
+- No garden is locked, and hints are free. A worm waits in its garden until the program ends.
+- A window that's too small shows the size that's needed, and the keys still work.
+- Leaving from any garden but the first prints the command to come back to it.
+- Changing the word list, the stages or the search changes which garden each number gives.

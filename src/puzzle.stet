@@ -79,7 +79,7 @@ fn bank_for(garden: Garden, solution: [Word], decoys: Size, edit rng: Rng) -> Li
 
   var bank = copy solution
   while bank.size < solution.size + decoys and not forks.is_empty() {
-    // The first decoy goes at the burrow, so that the opening move is a choice.
+    // The first decoy goes at the burrow, if any fits there, to make the opening move a choice.
     at = if bank.size == solution.size { 0 } else { rng.below(forks.size) }
     if plot.fitting_words(forks[at].worm, bank, 1, edit rng) is [decoy] {
       bank.push(decoy)
