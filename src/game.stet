@@ -1,7 +1,7 @@
 // One attempt at a garden: the bank, the words played so far, and the worm that they made.
 import ./garden { Garden }
 import ./steering { Letter, Word, trail }
-import ./worm { Bump, Worm, is_clear }
+import ./worm { Bump, Worm, is_clear, is_full }
 
 pub type Game {
   pub readonly worm: Worm,
@@ -20,6 +20,8 @@ spec fn joined(words: [Word]) -> [Letter] {
 pub type Refusal = not_in_bank | blocked(Bump)
 
 pub fn Game.new(take garden: Garden, take bank: List<Word>) -> Game {
+  claim result.worm.garden == garden and result.bank == bank and result.played.is_empty()
+
   Game { worm: Worm.new(garden), bank, played: [] }
 }
 
@@ -49,4 +51,8 @@ pub fn Game.take_back(edit self) -> Word? {
   word
 }
 
-pub fn Game.is_won(self) -> Bool { @worm.fills_garden() }
+pub fn Game.is_won(self) -> Bool {
+  claim result == is_full(@worm.garden, @worm.body)
+
+  @worm.fills_garden()
+}

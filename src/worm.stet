@@ -21,6 +21,19 @@ spec fn suits_ground(garden: Garden, segment: Segment) -> Bool {
   ground == :soil or ground == :fixed(segment.letter)
 }
 
+spec fn is_covered(garden: Garden, body: [Segment], spot: Spot) -> Bool {
+  spot == garden.burrow.spot or any segment in body { segment.pose.spot == spot }
+}
+
+// The worm is on every square but the stones.
+pub spec fn is_full(garden: Garden, body: [Segment]) -> Bool {
+  every row in 0..garden.rows.size {
+    every column in 0..garden.rows[row].size {
+      garden.rows[row][column] is :stone or is_covered(garden, body, Spot { column, row })
+    }
+  }
+}
+
 pub type Obstacle = fence | stone | itself | other_letter(Letter)
 
 // The segment that couldn't be grown, and why.
@@ -31,9 +44,15 @@ pub data Ghost { path: List<Segment>, bump: Bump? }
 
 pub fn Worm.new(take garden: Garden) -> Worm { Worm { garden, body: [] } }
 
-pub fn Worm.head(self) -> Pose { @body.last()?.pose else @garden.burrow }
+pub fn Worm.head(self) -> Pose {
+  claim result == if @body.is_empty() { @garden.burrow } else { @body[@body.size - 1].pose }
+
+  @body.last()?.pose else @garden.burrow
+}
 
 pub fn Worm.covers(self, spot: Spot) -> Bool {
+  claim result == is_covered(@garden, @body, spot)
+
   spot == @garden.burrow.spot or @body.any(segment => segment.pose.spot == spot)
 }
 
@@ -84,11 +103,7 @@ pub fn Worm.shrink(edit self, squares: Size) {
 }
 
 pub fn Worm.fills_garden(self) -> Bool {
-  claim result == every row in 0..@garden.rows.size {
-    every column in 0..@garden.rows[row].size {
-      @garden.rows[row][column] is :stone or @covers(Spot { column, row })
-    }
-  }
+  claim result == is_full(@garden, @body)
 
   for row, grounds in @garden.rows {
     for column, ground in grounds {
