@@ -19,6 +19,14 @@ spec fn joined(words: [Word]) -> [Letter] {
 
 pub type Refusal = not_in_bank | blocked(Bump)
 
+// The refusal says what's really wrong with the word.
+pub spec fn is_reason(refusal: Refusal, game: Game, word: Word) -> Bool {
+  match refusal {
+    :not_in_bank => not game.bank.has(word)
+    :blocked(bump) => game.bank.has(word) and game.worm.ghost(word).bump == bump
+  }
+}
+
 pub fn Game.new(take garden: Garden, take bank: List<Word>) -> Game {
   claim result.worm.garden == garden and result.bank == bank and result.played.is_empty()
 
@@ -33,6 +41,7 @@ pub fn Game.play(edit self, word: Word) {
   claim if succeeds { @worm.body == before.body + before.ghost(word).path }
   claim if succeeds { @played == old @played + [word] }
   claim if fails { self == old self }
+  claim if fails refusal { is_reason(refusal, old self, word) }
   claim @bank == old @bank and @worm.garden == before.garden
 
   if not @bank.has(word) { fail Refusal.not_in_bank }

@@ -39,6 +39,19 @@ pub type Obstacle = fence | stone | itself | other_letter(Letter)
 // The segment that couldn't be grown, and why.
 pub data Bump { segment: Segment, obstacle: Obstacle }
 
+// The obstacle that the bump names really is on that square, and really does stop the segment.
+spec fn is_in_the_way(garden: Garden, body: [Segment], bump: Bump) -> Bool {
+  spot = bump.segment.pose.spot
+  match bump.obstacle {
+    :fence => garden.ground_at(spot) is none
+    :stone => garden.ground_at(spot) == :stone
+    :itself => is_covered(garden, body, spot)
+    :other_letter(letter) => garden.ground_at(spot) == :fixed(letter)
+      and letter != bump.segment.letter
+      and not is_covered(garden, body, spot)
+  }
+}
+
 // Where a word would take the worm. The path stops short of the first obstacle.
 pub data Ghost { path: List<Segment>, bump: Bump? }
 
@@ -72,6 +85,12 @@ pub fn Worm.ghost(self, word: [Letter]) -> Ghost {
   claim (result.bump is none) == (result.path.size == word.size)
   claim (result.bump is none) == is_clear(@garden, @body + trail(@head(), word))
 
+  // The ghost goes as far as it can, and blames what's on the very next square.
+  claim if result.bump is some(bump) {
+    bump.segment == trail(@head(), word)[result.path.size]
+      and is_in_the_way(@garden, @body + result.path, bump)
+  }
+
   path = trail(@head(), word)
   for at, segment in path {
     if @obstacle_to(segment, path[..at]) is some(obstacle) {
@@ -88,6 +107,7 @@ pub fn Worm.grow(edit self, word: [Letter]) {
   claim if succeeds { @body == old @body + (old self).ghost(word).path }
   claim if succeeds { @body == old @body + trail((old self).head(), word) }
   claim if fails { self == old self }
+  claim if fails bump { (old self).ghost(word).bump == bump }
   claim @garden == old @garden
 
   ghost = @ghost(word)

@@ -28,6 +28,10 @@ test "a fixed letter takes only itself, and not another that turns the same way"
   expect obstacle_for([">E"], "a") == :other_letter('e')
 }
 
+test "a fixed letter that's covered already counts as the worm" {
+  expect obstacle_for([">E.", "..."], "eanpq") == :itself
+}
+
 test "the ghost stops at the first obstacle" {
   ghost = worm_in([">.#.#"]).ghost(word_of("aeiou"))
   expect ghost.path.size == 1
