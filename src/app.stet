@@ -1,5 +1,5 @@
 // The state of the interface, and what the player can do to it.
-import ./game { Game, Refusal }
+import ./game { Game, Refusal, is_playable, is_reason }
 import ./hints { Hint }
 import ./puzzle { Number, Puzzle }
 import ./steering { Letter, Word }
@@ -20,13 +20,22 @@ pub type App {
   // The worms in other gardens, which wait there until the player comes back.
   put_aside: Map<Number, Game> = Map(),
 }
+  // A refusal never outlasts its reason.
+  claim if @notice is some(:refused(word, refusal)) { is_reason(refusal, @game, word) }
+  // In a full garden Enter moves on, so there's no draft for it to drop, or notice to hide the win.
+  claim if @game.is_won() { @draft.is_empty() and @notice is none }
 
 pub fn App.new(number: Number) -> App { App { number, game: Puzzle.numbered(number).start() } }
 
-fn App.set_draft(edit self, take word: Word) { (@draft, @notice) = (word, none) }
+fn App.set_draft(edit self, take word: Word) {
+  proved require word.is_empty() or not @game.is_won()
+
+  (@draft, @notice) = (word, none)
+}
 
 pub fn App.type_letter(edit self, letter: Letter) {
   claim @game == old @game
+  claim @game.is_won() or @draft == old @draft + [letter]
 
   if not @game.is_won() { @set_draft(@draft + [letter]) }
 }
@@ -34,6 +43,7 @@ pub fn App.type_letter(edit self, letter: Letter) {
 // Makes the next or the previous word of the bank the draft, so that its ghost can be seen.
 pub fn App.browse(edit self, direction: Direction) {
   claim @game == old @game
+  claim @game.is_won() or @game.bank.has(@draft)
 
   if @game.is_won() { return }
   bank = @game.bank
@@ -47,13 +57,43 @@ pub fn App.browse(edit self, direction: Direction) {
 
 // With nothing left to erase, this takes the last word off the worm and makes it the draft.
 pub fn App.erase(edit self) {
+  claim if not (old @draft).is_empty() {
+    @game == old @game and @draft == (old @draft)[..old @draft.size - 1]
+  } else if not (old @game.played).is_empty() {
+    @game.played + [@draft] == old @game.played
+  } else {
+    @game == old @game and @draft.is_empty()
+  }
+
   @notice = none
   if @draft.pop() is none and @game.take_back() is some(word) { @draft = word }
 }
 
 pub fn App.clear_draft(edit self) { @set_draft([]) }
 
+// A draft that can be played grows the worm into its ghost. Any other is refused, and changes
+// nothing. Either way it's cleared.
+pub spec fn plays_draft(before: App, after: App) -> Bool {
+  (game, word) = (before.game, before.draft)
+  after.draft.is_empty()
+    and if is_playable(game, word) {
+      after.game.worm.body == game.worm.body + game.worm.ghost(word).path
+        and after.game.played == game.played + [word]
+        and after.game.worm.garden == game.worm.garden
+        and after.game.bank == game.bank
+        and after.notice is none
+    } else {
+      after.game == game and after.notice is some(:refused(refused, _)) and refused == word
+    }
+}
+
 pub fn App.play_draft(edit self) {
+  claim if (old @draft).is_empty() {
+    identical(self, old self)
+  } else {
+    plays_draft(old self, self)
+  }
+
   claim if @notice is some(:refused(_, _)) { @game == old @game }
 
   if @draft.is_empty() { return }
@@ -76,8 +116,10 @@ pub fn App.is_flowering(self) -> Bool { @game.is_won() and @flowers < @game.worm
 pub fn App.add_flower(edit self) { @flowers += 1 }
 
 pub fn App.restart(edit self) {
-  @game = Game.new(@game.worm.garden, @game.bank)
+  claim @game.played.is_empty() and @draft.is_empty()
+
   @clear_draft()
+  @game = Game.new(@game.worm.garden, @game.bank)
 }
 
 // Goes this many gardens on, or back if it's negative. There's no garden before the first.
@@ -85,8 +127,8 @@ pub fn App.move_by(edit self, gardens: Int) {
   number = @number.checked_add(gardens) else return
   if number < 1 { return }
 
+  @clear_draft()
   if not @game.played.is_empty() { @put_aside[@number] = @game }
   @game = @put_aside.swap_remove(number) else Puzzle.numbered(number).start()
   @number = number
-  @clear_draft()
 }

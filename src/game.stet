@@ -19,6 +19,11 @@ spec fn joined(words: [Word]) -> [Letter] {
 
 pub type Refusal = not_in_bank | blocked(Bump)
 
+// The word is in the bank, and nothing is in its way.
+pub spec fn is_playable(game: Game, word: Word) -> Bool {
+  game.bank.has(word) and is_clear(game.worm.garden, game.worm.body + trail(game.worm.head(), word))
+}
+
 // The refusal says what's really wrong with the word.
 pub spec fn is_reason(refusal: Refusal, game: Game, word: Word) -> Bool {
   match refusal {
@@ -36,8 +41,7 @@ pub fn Game.new(take garden: Garden, take bank: List<Word>) -> Game {
 // Fails with a Refusal. A word stays in the bank, so it can be played again.
 pub fn Game.play(edit self, word: Word) {
   spec before = old @worm
-  claim succeeds
-    == (@bank.has(word) and is_clear(before.garden, before.body + trail(before.head(), word)))
+  claim succeeds == is_playable(old self, word)
   claim if succeeds { @worm.body == before.body + before.ghost(word).path }
   claim if succeeds { @played == old @played + [word] }
   claim if fails { self == old self }

@@ -47,6 +47,12 @@ test "a refusal says why, and changes nothing else" {
   expect screen_after("{word}\r\x1b") == screen_after("")
 }
 
+test "a word that's in the worm already can be played again" {
+  var player = Player.new(2)
+  expect not player.press("ice\rridge\rice\r").contains("Refused")
+  expect player.app.game.played.map(word => capitals(word)) == ["ICE", "RIDGE", "ICE"]
+}
+
 test "a very long draft shows its end" {
   expect screen_after("a".repeat(500) + "z\r").contains("AAZ isn't in the bank.")
 }
