@@ -6,6 +6,7 @@ import ./bank_view
 import ./board
 import ./game { Refusal }
 import ./hints { Hint }
+import ./status { Status, status_of }
 import ./steering { Word, capitals }
 import ./worm { Obstacle }
 
@@ -19,6 +20,9 @@ const flower_beat = 50ms
 const plain = Style {}
 const faint = Style { dim: true }
 const strong = Style { bold: true }
+const red = Style { color: :red }
+const yellow = Style { color: :yellow }
+const green = Style { color: :green, bold: true }
 
 // This runs again after every key or timer, so change the state only inside a handler.
 pub fn show(edit app: App) {
@@ -80,7 +84,7 @@ fn page(app: App) -> Frame {
 
   below = garden.rows + 1
   frame.put_row(1, below, prompt(app))
-  frame.put_row(1, below + 1, [status(app)])
+  frame.put_row(1, below + 1, [status_line(status_of(app))])
   frame.put_row(1, below + 2, bank_view.legend())
   frame.put(
     1,
@@ -95,7 +99,7 @@ fn page(app: App) -> Frame {
 fn title(app: App) -> List<Run> {
   left = app.game.worm.squares_left()
   [
-    Run { text: "Words That Wriggle", style: Style { color: :green, bold: true } },
+    Run { text: "Words That Wriggle", style: green },
     Run { text: "   Garden {app.number}", style: strong },
     Run { text: "   {left.with_noun("square", "squares")} left", style: faint },
   ]
@@ -112,45 +116,23 @@ fn quote(word: Word) -> Text {
   if shown.size < word.size { "…{capitals(shown)}" } else { capitals(word) }
 }
 
-fn status(app: App) -> Run {
-  if app.notice is some(:refused(word, refusal)) {
-    return Run { text: "Refused: {quote(word)} {reason(refusal)}.", style: Style { color: :red } }
+fn status_line(status: Status) -> Run {
+  match status {
+    :refused(word, refusal) => Run { text: "Refused: {quote(word)} {reason(refusal)}.", style: red }
+    :hint(hint) => Run { text: "Hint: {hint_text(hint)}.", style: yellow }
+    :won => Run { text: "The garden is full! Press Enter for the next one.", style: green }
+    :blocked(obstacle) => Run { text: "That {collision(obstacle)}.", style: yellow }
+    :fits => Run { text: "That fits. Press Enter to grow the worm." }
+    :unknown_word => Run { text: "No word in the bank begins like that." }
+    :stuck => Run { text: "No word fits here. Press Backspace to take the last one back." }
+    :welcome => Run {
+      text: "Type words from the bank to fill the garden. Each letter steers the worm.",
+    }
+    :welcome_to_fixed_letters => Run {
+      text: "Fill the garden. A square like [E] has to be crossed by that very letter.",
+    }
+    :silent => Run { text: "" }
   }
-
-  if app.notice is some(:hint(hint)) {
-    return Run { text: "Hint: {hint_text(hint)}.", style: Style { color: :yellow } }
-  }
-
-  if app.game.is_won() {
-    text = "The garden is full! Press Enter for the next one."
-    return Run { text, style: Style { color: :green, bold: true } }
-  }
-
-  if app.game.worm.ghost(app.draft).bump is some(bump) {
-    return Run { text: "That {collision(bump.obstacle)}.", style: Style { color: :yellow } }
-  }
-
-  Run { text: advice(app) }
-}
-
-fn advice(app: App) -> Str {
-  game = app.game
-  if game.bank.has(app.draft) { return "That fits. Press Enter to grow the worm." }
-  if not game.bank.any(word => word.starts_with(app.draft)) {
-    return "No word in the bank begins like that."
-  }
-
-  if not app.draft.is_empty() { return "" }
-  if game.bank.all(word => game.worm.ghost(word).bump is not none) {
-    return "No word fits here. Press Backspace to take the last one back."
-  }
-
-  if not game.played.is_empty() { return "" }
-  if game.worm.garden.rows.any(row => row.any(ground => ground is :fixed(_))) {
-    return "Fill the garden. A square like [E] has to be crossed by that very letter."
-  }
-
-  "Type words from the bank to fill the garden. Each letter steers the worm."
 }
 
 fn hint_text(hint: Hint) -> Text {

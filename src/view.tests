@@ -47,6 +47,18 @@ test "a refusal says why, and changes nothing else" {
   expect screen_after("{word}\r\x1b") == screen_after("")
 }
 
+test "the status line names what's in the ghost's way" {
+  expect screen_after("bb").contains("That runs into the fence.")
+  expect screen_after("a", 7).contains("That runs into a stone.")
+  expect screen_after("abbb").contains("That makes the worm cross itself.")
+  expect screen_after("se", 7).contains("That doesn't match the fixed letter O.")
+}
+
+test "the status line says that no word fits, but not while even one does" {
+  expect not screen_after("jar\r").contains("No word fits")
+  expect screen_after("jar\rneat\r").contains("No word fits here.")
+}
+
 test "a word that's in the worm already can be played again" {
   var player = Player.new(2)
   expect not player.press("ice\rridge\rice\r").contains("Refused")

@@ -1,0 +1,74 @@
+// Decides what the status line says. The view puts it into words.
+import ./app { App }
+import ./game { Refusal, is_playable, is_reason }
+import ./hints { Hint }
+import ./steering { Word }
+import ./worm { Obstacle }
+
+pub type Status =
+  | refused(Word, Refusal)
+  | hint(Hint)
+  | won
+  | blocked(Obstacle)
+  | fits
+  | unknown_word
+  | stuck
+  | welcome
+  | welcome_to_fixed_letters
+  | silent
+
+spec fn is_stuck(app: App) -> Bool {
+  not app.game.is_won() and every word in app.game.bank { not is_playable(app.game, word) }
+}
+
+spec fn has_fixed_letters(app: App) -> Bool {
+  any row in app.game.worm.garden.rows {
+    any ground in row { ground is :fixed(_) }
+  }
+}
+
+pub fn status_of(app: App) -> Status {
+  // Whatever it says is true.
+  claim match result {
+    :refused(word, refusal) => is_reason(refusal, app.game, word)
+    :hint(hint) => app.notice == :hint(hint)
+    :won => app.game.is_won()
+    :blocked(obstacle) => app.game.worm.ghost(app.draft).bump?.obstacle == obstacle
+    :fits => is_playable(app.game, app.draft)
+    :unknown_word => every word in app.game.bank { not app.draft.is_prefix_of(word) }
+    :stuck => is_stuck(app)
+    :welcome => app.game.played.is_empty() and not has_fixed_letters(app)
+    :welcome_to_fixed_letters => app.game.played.is_empty() and has_fixed_letters(app)
+    :silent => true
+  }
+
+  // It never keeps quiet about a win, a refusal, a draft that Enter would play, or a dead end.
+  claim if app.game.is_won() { result == :won }
+  claim if app.notice is some(:refused(word, refusal)) { result == :refused(word, refusal) }
+  claim if app.notice is none and not app.game.is_won() and is_playable(app.game, app.draft) {
+    result == :fits
+  }
+
+  claim if app.notice is none
+      and app.draft.is_empty()
+      and is_stuck(app)
+      and not app.game.bank.is_empty() {
+    result == :stuck
+  }
+
+  game = app.game
+  if app.notice is some(:refused(word, refusal)) { return :refused(word, refusal) }
+  if app.notice is some(:hint(hint)) { return :hint(hint) }
+  if game.is_won() { return :won }
+  if game.worm.ghost(app.draft).bump is some(bump) { return :blocked(bump.obstacle) }
+  if game.bank.has(app.draft) { return :fits }
+  if not game.bank.any(word => word.starts_with(app.draft)) { return :unknown_word }
+  if not app.draft.is_empty() { return :silent }
+  if game.bank.all(word => game.worm.ghost(word).bump is not none) { return :stuck }
+  if not game.played.is_empty() { return :silent }
+  if game.worm.garden.rows.any(row => row.any(ground => ground is :fixed(_))) {
+    return :welcome_to_fixed_letters
+  }
+
+  :welcome
+}
