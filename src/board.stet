@@ -87,6 +87,13 @@ fn draw_worm(edit frame: Frame, game: Game) {
 fn solid(color: Color) -> Style { Style { ..on_soil(color), reverse: true } }
 
 fn draw_ghost(edit frame: Frame, game: Game, ghost: Ghost) {
+  // It shades every square of the ghost's path, and no other.
+  claim before put_square(_, spot, _, _) {
+    any segment in ghost.path { segment.pose.spot == spot }
+  }
+
+  claim every segment in ghost.path { put_square(spot: segment.pose.spot) called }
+
   for segment in ghost.path {
     put_joint(edit frame, segment.pose, "░", on_soil(faded_pink))
     put_square(edit frame, segment.pose.spot, "░░░", on_soil(faded_pink))

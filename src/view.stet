@@ -72,6 +72,10 @@ fn put_centered(edit screen: Frame, page: Frame) {
 }
 
 fn page(app: App) -> Frame {
+  // The ghost that's drawn is the whole draft's, which is the one that Enter grows the worm into.
+  claim before board.draw_ghost(_, _, ghost) { ghost == app.game.worm.ghost(app.draft) }
+  claim app.game.is_won() or board.draw_ghost called
+
   var garden = board.draw(app.game, app.draft)
   if app.game.is_won() { board.draw_flowers(edit garden, app.game, app.flowers) }
 
