@@ -1,7 +1,8 @@
 // Lets tests draw their gardens.
 import ./game { Game }
 import ./garden { Garden, Ground }
-import ./steering { Heading, Pose, Spot }
+import ./model { Model }
+import ./steering { Heading, Pose, Spot, Word }
 
 // A dot is soil, # is a stone, a letter is fixed, and one of ^ > v < is the burrow.
 pub fn garden_of(picture: [Str]) -> Garden {
@@ -18,6 +19,29 @@ pub fn garden_of(picture: [Str]) -> Garden {
 
 pub fn game_of(picture: [Str], bank: Str) -> Game {
   Game.new(garden_of(picture), bank.words().map(text => steering.word_of(text)))
+}
+
+pub fn model_of(garden: Garden, bank: [Word]) -> Model {
+  Model { picture: picture_of(garden), bank: bank.map(word => steering.capitals(word)) }
+}
+
+fn picture_of(garden: Garden) -> List<Text> {
+  var picture = List<Text>()
+  for row, grounds in garden.rows {
+    var line = ""
+    for column, ground in grounds {
+      line.push(match ground {
+        :soil if garden.burrow.spot == Spot { column, row } => "^>v<"[Int(garden.burrow.heading)]
+        :soil => '.'
+        :stone => '#'
+        :fixed(letter) => letter.upper_ascii()
+      })
+    }
+
+    picture.push(line)
+  }
+
+  picture
 }
 
 fn ground_of(char: Char) -> Ground {

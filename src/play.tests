@@ -1,0 +1,180 @@
+// Presses keys on the real view and on the model, and compares the screen after each one.
+import random { Rng }
+import extra/term_ui as ui
+import ./app { App }
+import ./model { Model }
+import ./pictures { model_of }
+import ./puzzle { Number }
+import ./view
+
+// `others` has the models of the gardens that have been left.
+type Match {
+  app: App,
+  session: ui.Session,
+  number: Number,
+  model: Model,
+  others: Map<Number, Model> = Map(),
+}
+
+fn Match.new(number: Number) -> Match {
+  app = App.new(number)
+  model = model_of(app.game.worm.garden, app.game.bank)
+  Match { app, session: ui.Session.new((80, 24)), number, model }
+}
+
+fn Match.send(edit self, keys: Str) -> Text {
+  @session.send_keys(keys, uses_alt: false)
+  @session.render((edit provider) => with ui.View = edit provider { view.show(edit @app) }).text()
+}
+
+fn Match.expect_after(edit self, keys: Str) { @expect_screen(@send(keys)) }
+
+fn Match.expect_screen(self, screen: Str) {
+  lines = screen.lines().map(line => line.trim())
+  top = lines.find_where(line => line.starts_with("╭")) else panic("the fence has no top")
+  bottom = lines.find_where(line => line.starts_with("╰")) else panic("the fence has no bottom")
+  left = @model.squares_left().with_noun("square", "squares")
+  expect lines[top - 1] == "Words That Wriggle   Garden {@number}   {left} left"
+  expect lines[top + 1..bottom].map(line => "{line.split_text("│").list()[1]}") == @model.board()
+  expect lines[bottom + 1] == @model.prompt()
+  expect lines[bottom + 2] == @model.status()
+}
+
+fn Match.type_text(edit self, text: Str) {
+  @model.set_draft(@model.draft + text.upper_ascii())
+  @expect_after(text)
+}
+
+fn Match.escape(edit self) {
+  @model.set_draft("")
+  @expect_after("\x1b")
+}
+
+fn Match.submit(edit self, key: Str) {
+  if key == "\r" and @model.is_full() { return @go_to(@number + 1, key) }
+  @model.enter()
+  @expect_after(key)
+}
+
+fn Match.try_word(edit self, word: Str) {
+  @escape()
+  @type_text(word.lower_ascii())
+  @submit(" ")
+}
+
+fn Match.go_to(edit self, number: Int, keys: Str) {
+  screen = @send(keys)
+  if number >= 1 {
+    @model.set_draft("")
+    @others[@number] = @model
+    @number = number
+    @model = @others.get(number) else model_of(@app.game.worm.garden, @app.game.bank)
+  }
+
+  @expect_screen(screen)
+}
+
+fn Match.browse(edit self, is_down: Bool) {
+  (bank, draft) = (@model.bank, @model.draft)
+  @model.set_draft(
+    if is_down {
+      bank[bank.count(word => word <= draft) % bank.size]
+    } else {
+      bank[(bank.count(word => word < draft) + bank.size - 1) % bank.size]
+    }
+  )
+
+  @expect_after(if is_down { "\x1b[B" } else { "\x1b[A" })
+}
+
+// The model can't say which hint is given, so this only follows it. hints.tests judges them.
+fn Match.follow_hint(edit self) {
+  if @model.is_full() { return @expect_after("?") }
+  screen = @send("?")
+  hint = screen.lines().map(line => line.trim()).first_where(line => line.starts_with("Hint: "))
+    else panic("there's no hint")
+  (@model.draft, @model.notice) = ("", hint)
+  @expect_screen(screen)
+
+  if hint.strip_prefix("Hint: try ") is some(rest) {
+    word = rest.trim_suffix(".")
+    expect @model.fitting_words().has(word)
+    @try_word(word)
+  } else {
+    @backspace()
+    @escape()
+  }
+}
+
+fn Match.backspace(edit self) {
+  @model.backspace()
+  @expect_after("\x7f")
+}
+
+type Action =
+  | letter(u8)
+  | bank_word(u8)
+  | fitting_word(u8)
+  | enter
+  | space
+  | backspace
+  | escape
+  | down
+  | up
+  | hint
+  | restart
+  | page_up
+  | page_down
+
+fn Match.act(edit self, action: Action) {
+  match action {
+    :letter(n) => @type_text("{Char('a' + n % 26)}")
+    :bank_word(n) => @try_word(@model.bank[n % @model.bank.size])
+    :fitting_word(n) => {
+      fitting = @model.fitting_words()
+      if not fitting.is_empty() { @try_word(fitting[n % fitting.size]) }
+    }
+    :enter => @submit("\r")
+    :space => @submit(" ")
+    :backspace => @backspace()
+    :escape => @escape()
+    :down => @browse(true)
+    :up => @browse(false)
+    :hint => @follow_hint()
+    :restart => {
+      @model = Model { picture: @model.picture, bank: @model.bank }
+      @expect_after("\x12")
+    }
+    :page_up => @go_to(@number - 1, "\x1b[5~")
+    :page_down => @go_to(@number + 1, "\x1b[6~")
+  }
+}
+
+type Actions = List<Action> where it.size <= 12
+
+test "whatever is pressed, the screen shows what the model does" (actions: Actions) {
+  set_time_limit(120s)
+  var game = Match.new(1)
+  for action in actions { game.act(action) }
+}
+
+// Generated runs are short and stay in the first gardens, so this one goes deep in every stage.
+test "the screen shows what the model does, after wrong turns and all the way to a win" {
+  set_time_limit(120s)
+  number = each(1, 2, 4, 7, 10, 14, 18)
+  var game = Match.new(number), rng = random.new(number)
+  game.expect_after("")
+  for _ in 0..40 { game.act(some_action(edit rng)) }
+  while not game.model.is_full() { game.act(:hint) }
+  for action in [Action.letter(0), :down, :space, :hint, :enter, :page_up, :backspace, :enter] {
+    game.act(action)
+  }
+
+  expect game.model.is_full() and game.number == number
+}
+
+fn some_action(edit rng: Rng) -> Action {
+  n = u8(rng.below(256))
+  actions = [Action.letter(n), :bank_word(n), :fitting_word(n), :space, :backspace, :down, :up]
+  actions[rng.below(actions.size)]
+}
