@@ -1,6 +1,6 @@
 // Searches for words that wind a worm through most of an empty plot. What it misses becomes stones.
 import random { Rng }
-import ./garden { Garden, Ground }
+import ./garden { Garden, Ground, faces_inward }
 import ./steering { Heading, Pose, Spot, Word }
 import ./words
 import ./worm { Worm }
@@ -21,6 +21,8 @@ const beam_width = 12
 // Returns a route that leaves at most a quarter of the plot as stones. A search that falls short
 // starts again with another burrow and other stones.
 pub fn Plot.find_route(self, edit rng: Rng) -> Route {
+  claim faces_inward(result.worm.garden)
+
   loop {
     route = search(@lay_out(edit rng), @max_words, edit rng)
     if missed_spots(route.worm).size * 4 <= @columns * @rows { return route }
@@ -28,6 +30,8 @@ pub fn Plot.find_route(self, edit rng: Rng) -> Route {
 }
 
 fn Plot.lay_out(self, edit rng: Rng) -> Garden {
+  claim faces_inward(result)
+
   var rows = List.filled(@rows, List.filled(@columns, Ground.soil))
   for _ in 0..@stones {
     row = rng.between(1, @rows - 2)
@@ -48,12 +52,21 @@ fn Plot.lay_out(self, edit rng: Rng) -> Garden {
 }
 
 fn search(take garden: Garden, max_words: Size, edit rng: Rng) -> Route {
+  claim result.worm.garden == garden
+
   var best = Route.new(garden)
   var beam: List<Route> = [best]
   for _ in 0..max_words {
+    invariant best.worm.garden == old garden
+      and every route in beam { route.worm.garden == old garden }
+
     var longer = List<(Int, Route)>()
     for route in beam {
+      invariant every ranked in longer { ranked.1.worm.garden == old garden }
+
       for word in fitting_words(route.worm, route.words, beam_width, edit rng) {
+        invariant every ranked in longer { ranked.1.worm.garden == old garden }
+
         next = route.extended(word)
         longer.push((-promise(next.worm), next))
       }
@@ -81,6 +94,8 @@ pub fn Route.new(take garden: Garden) -> Route { Route { worm: Worm.new(garden),
 
 // The word has to fit.
 pub fn Route.extended(take self, word: Word) -> Route {
+  claim result.worm.garden == old @worm.garden
+
   var next = self
   next.worm.grow(word) catch _ { panic("the word was chosen because it fits") }
   next.words.push(word)

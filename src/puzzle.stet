@@ -1,7 +1,7 @@
 // Builds each numbered garden and its bank around a known solution.
 import random { Rng }
 import ./game { Game }
-import ./garden { Garden }
+import ./garden { Garden, faces_inward, has_same_outline }
 import ./plot { Plot, Route }
 import ./steering { Word }
 import ./worm { Worm }
@@ -29,6 +29,7 @@ fn stage_for(number: Number) -> Stage {
 // The same number always gives the same puzzle.
 pub fn Puzzle.numbered(number: Number) -> Puzzle {
   claim result.is_solved_by_its_solution()
+  claim faces_inward(result.garden)
 
   var rng = random.new(number)
   stage = stage_for(number)
@@ -59,6 +60,8 @@ fn Puzzle.is_solved_by_its_solution(self) -> Bool {
 
 // Puts a stone on every square that the worm missed, and fixes some of its letters in the ground.
 fn garden_around(worm: Worm, fixed_letters: Size, edit rng: Rng) -> Garden {
+  claim has_same_outline(result, worm.garden)
+
   var rows = worm.garden.rows
   for spot in plot.missed_spots(worm) { rows[spot.row][spot.column] = :stone }
   for segment in rng.sample(worm.body, fixed_letters) {

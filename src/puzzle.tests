@@ -1,3 +1,6 @@
+import ./pictures { game_of }
+import ./steering { word_of }
+
 fn check(number: Number) {
   puzzle = Puzzle.numbered(number)
   var game = puzzle.start()
@@ -10,10 +13,32 @@ fn check(number: Number) {
   expect game.is_won()
   expect puzzle.bank.is_sorted() and Set.of(puzzle.bank).size == puzzle.bank.size
   expect puzzle.bank.size == puzzle.solution.size + stage_for(number).decoys
-  expect puzzle.garden.rows.any(row => row.has(:stone))
+  expect unplayable_words(puzzle.start()).is_empty()
+
+  squares = puzzle.garden.rows.flat_map(row => row)
+  expect 1 <= squares.count(ground => ground is :stone) <= squares.size / 4
 }
 
-test "each garden offers a choice, and is filled by its solution" {
+// Returns the bank's words that can't be played after any sequence of its words.
+fn unplayable_words(start: Game) -> List<Word> {
+  var unplayed = copy start.bank, games: List<Game> = [start]
+  while not unplayed.is_empty() and games.pop() is some(game) {
+    for word in game.bank.filter(word => game.worm.ghost(word).bump is none) {
+      var next = copy game
+      next.play(word)
+      unplayed.retain(other => other != word)
+      games.push(next)
+    }
+  }
+
+  unplayed
+}
+
+test "a word that fits nowhere is noticed" {
+  expect unplayable_words(game_of([">..", "..."], "an aaa aa")) == [word_of("aaa")]
+}
+
+test "each garden offers a choice, has no useless word, and is filled by its solution" {
   set_time_limit(120s)
   check(each(1..=40))
 }
