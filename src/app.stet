@@ -1,5 +1,5 @@
 // The state of the interface, and what the player can do to it.
-import ./game { Game, Refusal, is_playable, is_reason }
+import ./game { Game, Refusal, can_be_filled, is_playable, is_reason }
 import ./hints { Hint }
 import ./puzzle { Number, Puzzle }
 import ./steering { Letter, Word }
@@ -20,6 +20,9 @@ pub type App {
   // The worms in other gardens, which wait there until the player comes back.
   put_aside: Map<Number, Game> = Map(),
 }
+  // The player is never in a garden that its bank can't fill.
+  claim can_be_filled(@game.worm.garden, @game.bank)
+  claim every _, game in @put_aside { can_be_filled(game.worm.garden, game.bank) }
   // A refusal never outlasts its reason.
   claim if @notice is some(:refused(word, refusal)) { is_reason(refusal, @game, word) }
   // In a full garden Enter moves on, so there's no draft for it to drop, or notice to hide the win.

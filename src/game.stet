@@ -1,6 +1,6 @@
 // One attempt at a garden: the bank, the words played so far, and the worm that they made.
 import ./garden { Garden }
-import ./steering { Letter, Word, trail }
+import ./steering { Letter, Segment, Word, is_steered, trail }
 import ./worm { Bump, Worm, is_clear, is_full }
 
 pub type Game {
@@ -12,9 +12,24 @@ pub type Game {
   claim every word in @played { @bank.has(word) }
   claim @worm.body.map(segment => segment.letter) == joined(@played)
 
-spec fn joined(words: [Word]) -> [Letter] {
+pub spec fn joined(words: [Word]) -> [Letter] {
   last = words.last() else return []
   joined(words[..words.size - 1]) + last
+}
+
+// The words are from the bank, and spell a worm that keeps every rule and fills the garden.
+pub spec fn is_solution(garden: Garden, bank: [Word], words: [Word], body: [Segment]) -> Bool {
+  (every word in words { bank.has(word) })
+    and body.map(segment => segment.letter) == joined(words)
+    and is_steered(body, garden.burrow)
+    and is_clear(garden, body)
+    and is_full(garden, body)
+}
+
+pub spec fn can_be_filled(garden: Garden, bank: [Word]) -> Bool {
+  any words: List<Word> {
+    any body: List<Segment> { is_solution(garden, bank, words, body) }
+  }
 }
 
 pub type Refusal = not_in_bank | blocked(Bump)

@@ -1,6 +1,7 @@
 // Searches for words that wind a worm through most of an empty plot. What it misses becomes stones.
 import random { Rng }
-import ./garden { Garden, Ground, faces_inward }
+import ./game { joined }
+import ./garden { Garden, Ground, faces_inward, is_inside }
 import ./steering { Heading, Pose, Spot, Word }
 import ./words
 import ./worm { Worm }
@@ -12,7 +13,8 @@ pub type Side = Int where 4 <= it <= 9
 // around.
 pub data Plot { columns: Side, rows: Side, stones: Size, max_words: Size }
 
-pub data Route { worm: Worm, words: List<Word> }
+pub type Route { pub readonly worm: Worm, pub readonly words: List<Word> }
+  claim @worm.body.map(segment => segment.letter) == joined(@words)
 
 // This is a beam search. After each word it keeps this many routes, and tries as many words on
 // each.
@@ -117,9 +119,25 @@ fn clutter(worm: Worm) -> Int {
 }
 
 pub fn missed_spots(worm: Worm) -> List<Spot> {
+  claim every spot: Spot {
+    result.has(spot) == (is_inside(worm.garden, spot.column, spot.row) and not worm.covers(spot))
+  }
+
   var spots = List<Spot>()
   for row, grounds in worm.garden.rows {
-    for column in 0..grounds.size { spots.push(Spot { column, row }) }
+    invariant every spot: Spot {
+      spots.has(spot) == (is_inside(worm.garden, spot.column, spot.row) and spot.row < row)
+    }
+
+    for column in 0..grounds.size {
+      invariant every spot: Spot {
+        spots.has(spot)
+          == (is_inside(worm.garden, spot.column, spot.row)
+            and (spot.row < row or (spot.row == row and spot.column < column)))
+      }
+
+      spots.push(Spot { column, row })
+    }
   }
 
   spots.filter(spot => not worm.covers(spot))

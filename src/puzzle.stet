@@ -1,10 +1,10 @@
 // Builds each numbered garden and its bank around a known solution.
 import random { Rng }
-import ./game { Game }
-import ./garden { Garden, faces_inward, has_same_outline }
+import ./game { Game, can_be_filled, is_solution }
+import ./garden { Garden, Ground, faces_inward, has_same_outline }
 import ./plot { Plot, Route }
 import ./steering { Word }
-import ./worm { Worm }
+import ./worm { Worm, is_clear, is_full }
 
 pub type Number = Int where it >= 1
 
@@ -29,6 +29,7 @@ fn stage_for(number: Number) -> Stage {
 // The same number always gives the same puzzle.
 pub fn Puzzle.numbered(number: Number) -> Puzzle {
   claim result.is_solved_by_its_solution()
+  claim can_be_filled(result.garden, result.bank)
   claim faces_inward(result.garden)
 
   var rng = random.new(number)
@@ -42,6 +43,9 @@ pub fn Puzzle.numbered(number: Number) -> Puzzle {
 
   garden = garden_around(route.worm, stage.fixed_letters, edit rng)
   bank = bank_for(garden, route.words, stage.decoys, edit rng)
+
+  // This comes before the check below, so the proof doesn't rest on that.
+  prove is_solution(garden, bank, route.words, route.worm.body)
   puzzle = Puzzle { garden, bank, solution: route.words }
   if not puzzle.is_solved_by_its_solution() { panic("garden {number} was built wrongly") }
   puzzle
@@ -61,19 +65,42 @@ fn Puzzle.is_solved_by_its_solution(self) -> Bool {
 // Puts a stone on every square that the worm missed, and fixes some of its letters in the ground.
 fn garden_around(worm: Worm, fixed_letters: Size, edit rng: Rng) -> Garden {
   claim has_same_outline(result, worm.garden)
+  claim is_clear(result, worm.body) and is_full(result, worm.body)
 
   var rows = worm.garden.rows
-  for spot in plot.missed_spots(worm) { rows[spot.row][spot.column] = :stone }
+  missed = plot.missed_spots(worm)
+  for at, spot in missed {
+    invariant is_laid_under(rows, worm)
+    invariant every done in missed[..at] { rows[done.row][done.column] is :stone }
+
+    rows[spot.row][spot.column] = :stone
+  }
+
   for segment in rng.sample(worm.body, fixed_letters) {
+    invariant is_laid_under(rows, worm)
+    invariant every done in missed { rows[done.row][done.column] is :stone }
+
     rows[segment.pose.spot.row][segment.pose.spot.column] = :fixed(segment.letter)
   }
 
   Garden { rows, burrow: worm.garden.burrow }
 }
 
+// The rows are the shape of the worm's garden, and have nothing in the worm's way.
+spec fn is_laid_under(rows: [List<Ground>], worm: Worm) -> Bool {
+  rows.size == worm.garden.rows.size
+    and (every row in 0..rows.size { rows[row].size == worm.garden.rows[row].size })
+    and every segment in worm.body {
+      ground = rows[segment.pose.spot.row][segment.pose.spot.column]
+      ground == :soil or ground == :fixed(segment.letter)
+    }
+}
+
 // Mixes the solution with decoys. Each decoy fits somewhere that the player can get to, along the
 // solution or after other decoys, so that wrong turns look promising for a while.
 fn bank_for(garden: Garden, solution: [Word], decoys: Size, edit rng: Rng) -> List<Word> {
+  claim every word in solution { result.has(word) }
+
   var forks = List<Route>(), route = Route.new(garden)
   for word in solution {
     forks.push(route)
