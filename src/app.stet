@@ -25,6 +25,8 @@ pub type App {
   claim every _, game in @put_aside { can_be_filled(game.worm.garden, game.bank) }
   // A refusal never outlasts its reason.
   claim if @notice is some(:refused(word, refusal)) { is_reason(refusal, @game, word) }
+  // Nor does a hint outlast the worm that it's for.
+  claim if @notice is some(:hint(:play(word))) { is_playable(@game, word) }
   // In a full garden Enter moves on, so there's no draft for it to drop, or notice to hide the win.
   claim if @game.is_won() { @draft.is_empty() and @notice is none }
 

@@ -72,6 +72,10 @@ pub fn Game.play(edit self, word: Word) {
 pub fn Game.take_back(edit self) -> Word? {
   claim result == (old @played).last()
   claim if result is some(word) { @played + [word] == old @played } else { self == old self }
+  claim if result is some(word) {
+    @worm.body == (old @worm.body)[..old @worm.body.size - word.size]
+  }
+
   claim @bank == old @bank and @worm.garden == old @worm.garden
 
   word = try @played.pop()

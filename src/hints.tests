@@ -1,7 +1,8 @@
 import random
-import ./pictures { game_of }
+import ./model { Model }
+import ./pictures { game_of, model_of }
 import ./puzzle { Puzzle }
-import ./steering { word_of }
+import ./steering { capitals, word_of }
 
 fn game_after(played: Str) -> Game {
   var game = game_of([">..", "..."], "a an r")
@@ -40,4 +41,35 @@ test "following the hints wins, after any wrong turns" {
   }
 
   expect game.is_won()
+}
+
+fn after(model: Model, word: Str) -> Model { Model { ..model, played: model.played + [word] } }
+
+// Tries every sequence of words, with none of the real search's shortcuts.
+fn can_fill(model: Model) -> Bool {
+  model.is_full() or model.fitting_words().any(word => can_fill(after(model, word)))
+}
+
+// Judges the hint here, and after every sequence of words from here. `wrong_turns` is how many
+// words have been played since the garden could last be filled.
+fn judge_hints(game: Game, model: Model, wrong_turns: Int) {
+  match hint_for(game) {
+    none => expect model.is_full()
+    some(:take_back(words)) => expect words == wrong_turns
+    some(:play(word)) =>
+      expect model.fitting_words().has(capitals(word)) and can_fill(after(model, capitals(word)))
+  }
+
+  for word in model.fitting_words() {
+    var next = copy game
+    next.play(word_of(word))
+    next_model = after(model, word)
+    judge_hints(next, next_model, if can_fill(next_model) { 0 } else { wrong_turns + 1 })
+  }
+}
+
+test "every hint is right, wherever the worm can get to" {
+  set_time_limit(120s)
+  puzzle = Puzzle.numbered(each(1..=10))
+  judge_hints(puzzle.start(), model_of(puzzle.garden, puzzle.bank), 0)
 }

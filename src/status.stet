@@ -42,6 +42,8 @@ pub fn status_of(app: App) -> Status {
     :silent => true
   }
 
+  claim if result is :hint(:play(word)) { is_playable(app.game, word) }
+
   // It never keeps quiet about a win, a refusal, a draft that Enter would play, or a dead end.
   claim if app.game.is_won() { result == :won }
   claim if app.notice is some(:refused(word, refusal)) { result == :refused(word, refusal) }
