@@ -44,6 +44,13 @@ test "it starts in the garden that's asked for, and says how to come back" {
   expect main() == 0 and Stdout.out.ends_with("To come back to this garden, run: wriggle 5\n")
 }
 
+test "leaving from the first garden says nothing of coming back" {
+  run_as_written()
+  Env.arguments = ["2"]
+  Stdin.after(1s, "\x1b[5~\x11")
+  expect main() == 0 and not Stdout.out.contains("To come back")
+}
+
 test "a garden's number is a whole number from 1" {
   Env.arguments = [each("0", "-3", "two", "9223372036854775808")]
   expect main() == 2 and Stdout.out.is_empty()

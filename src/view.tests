@@ -23,6 +23,15 @@ test "the first screen has the bank, each word's turns and the key to them" {
     .contains(each("Garden 1   14 squares left", "WHEEL ↱↰↑↑↰", "↑ ahead AEIOU"))
 }
 
+test "the key lists every letter under its turn" {
+  expect screen_after("").contains("↰ left BCDFGHJKLM   ↑ ahead AEIOU   ↱ right NPQRSTVWXYZ")
+}
+
+test "each word of a bank in two columns has its own turns beside it" {
+  shown = screen_after("", 7).words().list().join(" ")
+  expect shown.contains(each("ALOE ↑↰↑↑ OAR ↑↑↱", "CARAWAY ↰↑↱↑↱↑↱ PEACE ↱↑↑↰↑", "MOSS ↰↑↱↱"))
+}
+
 test "a ghost follows the typing, and Enter or Space makes it the worm" {
   typed = screen_after("Wheel")
   expect typed.contains("> WHEEL_") and typed.contains("░W░") and typed.contains("14 squares left")
@@ -89,6 +98,13 @@ test "each garden shows its whole bank in 80 by 24, and can be won by typing" {
 test "a window that's too small says what it needs" {
   var player = Player.new(1, each((75, 24), (80, 16)))
   expect player.press("").contains("76 columns by 17 rows")
+}
+
+test "the keys still work in a window that's too small" {
+  var player = Player.new(1, (20, 5))
+  _ = player.press("wheel\rcu")
+  player.session.resize((80, 24))
+  expect player.press("") == screen_after("wheel\rcu")
 }
 
 const page_up = "\x1b[5~"
