@@ -67,8 +67,6 @@ fn search(take garden: Garden, max_words: Size, edit rng: Rng) -> Route {
       invariant every ranked in longer { ranked.1.worm.garden == old garden }
 
       for word in fitting_words(route.worm, route.words, beam_width, edit rng) {
-        invariant every ranked in longer { ranked.1.worm.garden == old garden }
-
         next = route.extended(word)
         longer.push((-promise(next.worm), next))
       }

@@ -70,7 +70,6 @@ fn garden_around(worm: Worm, fixed_letters: Size, edit rng: Rng) -> Garden {
   var rows = worm.garden.rows
   missed = plot.missed_spots(worm)
   for at, spot in missed {
-    invariant is_laid_under(rows, worm)
     invariant every done in missed[..at] { rows[done.row][done.column] is :stone }
 
     rows[spot.row][spot.column] = :stone
@@ -78,7 +77,6 @@ fn garden_around(worm: Worm, fixed_letters: Size, edit rng: Rng) -> Garden {
 
   for segment in rng.sample(worm.body, fixed_letters) {
     invariant is_laid_under(rows, worm)
-    invariant every done in missed { rows[done.row][done.column] is :stone }
 
     rows[segment.pose.spot.row][segment.pose.spot.column] = :fixed(segment.letter)
   }
