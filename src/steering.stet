@@ -45,6 +45,9 @@ pub table Heading | across: Int | down: Int | arrow: Str {
   west            | -1          | 0         | "←"
 }
 
+// The other claims take their steps from this table, so it has to move by just one square.
+claim every heading: Heading { heading.across.abs() + heading.down.abs() == 1 }
+
 pub fn Heading.turned(self, turn: Turn) -> Heading {
   // A turn rotates the direction of travel by a quarter, whichever way the worm faces.
   claim (result.across, result.down) == match turn {
