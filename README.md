@@ -48,14 +48,30 @@ Proved, for every garden and every word:
 - The worm has one square for each letter of the bank words played, and each letter steers it as
   described above.
 - It never crosses itself, a stone or the fence, and covers a fixed letter only with that letter.
-  Looking up what's on a square is only tested.
-- A word is accepted exactly when it's in the bank and fits. A refused word changes nothing.
-- An accepted word grows the worm along just the path that's worked out for its ghost.
-- The garden counts as full exactly when every square but the stones is covered. Asking whether the
-  worm covers a square is only tested.
+- Enter or Space accepts a typed word exactly when it's in the bank and fits, even if it was played
+  before. A refused word leaves the worm as it was. Only those two keys, Backspace, Ctrl-R, Page Up
+  and Page Down can change the worm.
+- The ghost follows the whole typed word, up to the first thing in its way. Its squares are the ones
+  that are drawn for it, and an accepted word grows the worm into just those.
+- The garden is won exactly when every square but the stones is covered.
+- Every garden that you're given can be filled with its bank's words. A garden is built with its
+  burrow by the fence, facing inward.
+- The message that's chosen for the status line is true: why a word was refused, what's in the
+  ghost's way, which letter is fixed there, that a word fits, that none does, or that you've won.
+- A hint names a bank word that fits, or no more words to take back than you've played.
+
+The proofs are about calls that return, so they don't say that a search finishes or that nothing
+panics. They begin at a key that has been read, and end before the cells of the screen.
 
 Checked every time that a garden is built: its known solution is played through, and has to fill it.
 
-Only tested: that building a garden finishes and passes that check, the hints, the keys, and all that
-is drawn, including the ghost and the win. The rules are also compared with a separate model, and a
-script wins a garden of the largest size in the built program.
+Only tested:
+- Where each square and letter lands on the screen, the status line's wording, the count of squares
+  left, and what the other keys do. After each key, the screen is compared with a separate model of
+  the game, for generated keys from garden 1 and for a long game in a garden of each size.
+- That a hint leads to a win, and takes back as few words as it can. In gardens 1 to 10, the hint
+  for every possible worm is compared with a full search.
+- That building a garden finishes, that each decoy fits somewhere, and that stones take up at most a
+  quarter. These are tried on gardens 1 to 40 and the last one.
+- The list of bank words on the screen, the flowers, small windows, starting and quitting. A script
+  wins a garden of the largest size in the built program.
