@@ -39,6 +39,14 @@ test "a ghost follows the typing, and Enter or Space makes it the worm" {
   expect played.contains("> _") and not played.contains("░") and played.contains("9 squares left")
 }
 
+test "Enter may arrive as a line feed" {
+  expect screen_after("wheel\ncurly\n") == screen_after("wheel\rcurly\r")
+}
+
+test "Backspace may arrive as Ctrl-H" {
+  expect screen_after("wheel\r\x08\x08") == screen_after("whee")
+}
+
 test "keys that aren't letters type nothing" { expect screen_after("a1é-b") == screen_after("ab") }
 
 test "Backspace erases a letter, Esc the whole word, and Ctrl-R the whole worm" {
