@@ -60,15 +60,19 @@ pub fn App.browse(edit self, direction: Direction) {
   @set_draft(word else panic("a bank holds its solution"))
 }
 
-// With nothing left to erase, this takes the last word off the worm and makes it the draft.
-pub fn App.erase(edit self) {
-  claim if not (old @draft).is_empty() {
-    @game == old @game and @draft == (old @draft)[..old @draft.size - 1]
-  } else if not (old @game.played).is_empty() {
-    @game.played + [@draft] == old @game.played
+// The draft loses its last letter. If it has none, the worm's last word comes off and is the draft.
+pub spec fn erases(before: App, after: App) -> Bool {
+  if not before.draft.is_empty() {
+    after.game == before.game and after.draft == before.draft[..before.draft.size - 1]
+  } else if not before.game.played.is_empty() {
+    after.game.played + [after.draft] == before.game.played
   } else {
-    @game == old @game and @draft.is_empty()
+    after.game == before.game and after.draft.is_empty()
   }
+}
+
+pub fn App.erase(edit self) {
+  claim erases(old self, self)
 
   @notice = none
   if @draft.pop() is none and @game.take_back() is some(word) { @draft = word }

@@ -7,19 +7,27 @@ import ./pictures { model_of }
 import ./puzzle { Number }
 import ./view
 
+// Terminals don't agree on what these keys send.
+table Keyboard     | enter: Str | backspace: Str | up: Str  | down: Str {
+  usual            | "\r"       | "\x7f"         | "\x1b[A" | "\x1b[B"
+  control_codes    | "\n"       | "\x08"         | "\x1b[A" | "\x1b[B"
+  application_mode | "\x1bOM"   | "\x7f"         | "\x1bOA" | "\x1bOB"
+}
+
 // `others` has the models of the gardens that have been left.
 type Match {
   app: App,
   session: ui.Session,
+  keyboard: Keyboard,
   number: Number,
   model: Model,
   others: Map<Number, Model> = Map(),
 }
 
-fn Match.new(number: Number) -> Match {
+fn Match.new(number: Number, keyboard: Keyboard) -> Match {
   app = App.new(number)
   model = model_of(app.game.worm.garden, app.game.bank)
-  Match { app, session: ui.Session.new((80, 24)), number, model }
+  Match { app, session: ui.Session.new((80, 24)), keyboard, number, model }
 }
 
 fn Match.send(edit self, keys: Str) -> Text {
@@ -51,7 +59,7 @@ fn Match.escape(edit self) {
 }
 
 fn Match.submit(edit self, key: Str) {
-  if key == "\r" and @model.is_full() { return @go_to(@number + 1, key) }
+  if key == @keyboard.enter and @model.is_full() { return @go_to(@number + 1, key) }
   @model.enter()
   @expect_after(key)
 }
@@ -84,7 +92,7 @@ fn Match.browse(edit self, is_down: Bool) {
     }
   )
 
-  @expect_after(if is_down { "\x1b[B" } else { "\x1b[A" })
+  @expect_after(if is_down { @keyboard.down } else { @keyboard.up })
 }
 
 // The model can't say which hint is given, so this only follows it. hints.tests judges them.
@@ -108,7 +116,7 @@ fn Match.follow_hint(edit self) {
 
 fn Match.backspace(edit self) {
   @model.backspace()
-  @expect_after("\x7f")
+  @expect_after(@keyboard.backspace)
 }
 
 type Action =
@@ -134,7 +142,7 @@ fn Match.act(edit self, action: Action) {
       fitting = @model.fitting_words()
       if not fitting.is_empty() { @try_word(fitting[n % fitting.size]) }
     }
-    :enter => @submit("\r")
+    :enter => @submit(@keyboard.enter)
     :space => @submit(" ")
     :backspace => @backspace()
     :escape => @escape()
@@ -152,9 +160,12 @@ fn Match.act(edit self, action: Action) {
 
 type Actions = List<Action> where it.size <= 12
 
-test "whatever is pressed, the screen shows what the model does" (actions: Actions) {
+test "whatever is pressed, the screen shows what the model does" (
+  keyboard: Keyboard,
+  actions: Actions,
+) {
   set_time_limit(120s)
-  var game = Match.new(1)
+  var game = Match.new(1, keyboard)
   for action in actions { game.act(action) }
 }
 
@@ -162,7 +173,7 @@ test "whatever is pressed, the screen shows what the model does" (actions: Actio
 test "the screen shows what the model does, after wrong turns and all the way to a win" {
   set_time_limit(120s)
   number = each(1, 2, 4, 7, 10, 14, 18)
-  var game = Match.new(number), rng = random.new(number)
+  var game = Match.new(number, each(Keyboard.all)), rng = random.new(number)
   game.expect_after("")
   for _ in 0..40 { game.act(some_action(edit rng)) }
   while not game.model.is_full() { game.act(:hint) }

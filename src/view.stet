@@ -1,7 +1,7 @@
 // What the screen shows, and what each key does.
 import extra/term_ui as ui
 import extra/tui { Event, Frame, Run, Style }
-import ./app { App, plays_draft }
+import ./app { App, erases, plays_draft }
 import ./bank_view
 import ./board
 import ./game { Refusal }
@@ -33,11 +33,12 @@ pub fn show(edit app: App) {
 
 // Returns false for a key that the game has no use for, such as Ctrl-C.
 fn handle_key(edit app: App, event: Event) -> Bool {
-  spec is_play_key = event is :key(:enter | :char(' '), _)
-  spec is_undo_or_move_key =
-    event is :key(:backspace | :page_up | :page_down, _) | :key(:char('r'), :ctrl)
+  spec is_play_key = event is :key(:enter | :char(' '), _) | :key(:char('j'), :ctrl)
+  spec is_erase_key = event is :key(:backspace, _) | :key(:char('h'), :ctrl)
+  spec is_restart_or_move_key = event is :key(:page_up | :page_down, _) | :key(:char('r'), :ctrl)
   claim if is_play_key and not (old app.draft).is_empty() { plays_draft(old app, app) }
-  claim is_play_key or is_undo_or_move_key or app.game == old app.game
+  claim if is_erase_key { erases(old app, app) }
+  claim is_play_key or is_erase_key or is_restart_or_move_key or app.game == old app.game
 
   match event {
     :key(:char('q'), :ctrl) => ui.quit()
