@@ -21,6 +21,7 @@
 - The worm's tail starts in a burrow by the fence, facing inward. That square counts as filled.
 - Any letters can be typed, and have a ghost. A word is only refused when it's played, and is then
   cleared.
+- Ctrl-J is Enter and Ctrl-H is Backspace, since that's what some terminals send for them.
 - A bank is in alphabetical order. Besides the solution it has decoys, which each fit somewhere.
 - Stones take up at most a quarter of a garden.
 - No garden is locked, and hints are free. A worm waits in its garden until the program ends.

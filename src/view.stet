@@ -40,17 +40,18 @@ fn handle_key(edit app: App, event: Event) -> Bool {
   claim if is_erase_key { erases(old app, app) }
   claim is_play_key or is_erase_key or is_restart_or_move_key or app.game == old app.game
 
+  // A terminal may send Enter as a line feed, which is Ctrl-J, and Backspace as Ctrl-H.
   match event {
     :key(:char('q'), :ctrl) => ui.quit()
     :key(:char('r'), :ctrl) => app.restart()
-    :key(:enter, _) if app.game.is_won() => app.move_by(1)
+    :key(:enter, _) | :key(:char('j'), :ctrl) if app.game.is_won() => app.move_by(1)
     :key(:page_down, _) => app.move_by(1)
     :key(:page_up, _) => app.move_by(-1)
-    :key(:enter | :char(' '), _) => app.play_draft()
+    :key(:enter | :char(' '), _) | :key(:char('j'), :ctrl) => app.play_draft()
     :key(:down | :tab, :plain) => app.browse(:next)
     :key(:up, :plain) | :key(:tab, :shift) => app.browse(:previous)
     :key(:char('?'), _) => app.ask_for_hint()
-    :key(:backspace, _) => app.erase()
+    :key(:backspace, _) | :key(:char('h'), :ctrl) => app.erase()
     :key(:escape, _) => app.clear_draft()
     :key(:char(char), :plain | :shift) => {
       letter = steering.to_letter(char) else return false
