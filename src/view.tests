@@ -92,6 +92,12 @@ test "a full garden takes no more letters, and Enter goes on to the next" {
   expect screen_after("wheel curly neat \r") == screen_after("", 2)
 }
 
+test "the last garden doesn't offer a next one" {
+  keys = Puzzle.numbered(Int.max_value()).solution.map(word => "{capitals(word)}\r").join("")
+  shown = screen_after(keys + each("", "\r"), Int.max_value())
+  expect shown.contains("The garden is full!") and not shown.contains("Press Enter")
+}
+
 test "each garden shows its whole bank in 80 by 24, and can be won by typing" {
   set_time_limit(120s)
   number = each(1..=20)
