@@ -133,6 +133,9 @@ pub fn App.restart(edit self) {
 
 // Goes this many gardens on, or back if it's negative. There's no garden before the first.
 pub fn App.move_by(edit self, gardens: Int) {
+  spec wanted = old @number + gardens
+  claim if 1 <= wanted <= Int.max_value() { @number == wanted } else { identical(self, old self) }
+
   number = @number.checked_add(gardens) else return
   if number < 1 { return }
 

@@ -33,12 +33,16 @@ pub fn show(edit app: App) {
 
 // Returns false for a key that the game has no use for, such as Ctrl-C.
 fn handle_key(edit app: App, event: Event) -> Bool {
-  spec is_play_key = event is :key(:enter | :char(' '), _) | :key(:char('j'), :ctrl)
+  spec is_enter = event is :key(:enter, _) | :key(:char('j'), :ctrl)
+  spec is_play_key = is_enter or event is :key(:char(' '), _)
   spec is_erase_key = event is :key(:backspace, _) | :key(:char('h'), :ctrl)
   spec is_restart_or_move_key = event is :key(:page_up | :page_down, _) | :key(:char('r'), :ctrl)
   claim if is_play_key and not (old app.draft).is_empty() { plays_draft(old app, app) }
   claim if is_erase_key { erases(old app, app) }
   claim is_play_key or is_erase_key or is_restart_or_move_key or app.game == old app.game
+
+  // Enter does what the status line offers after a win.
+  claim if is_enter and status_of(old app) == :won { app.number == old app.number + 1 }
 
   // A terminal may send Enter as a line feed, which is Ctrl-J, and Backspace as Ctrl-H.
   match event {
