@@ -28,7 +28,7 @@ worm can't cross itself, a stone or the fence. From garden 7 on there are fixed 
     tmp/wriggle 12    # starts in garden 12
 
 Every garden fits a UTF-8 terminal of 80 by 24. Nothing is saved, but a number always gives the same
-garden. They grow until garden 18, and there are always more.
+garden. They grow until garden 18, and go on to number 9,223,372,036,854,775,807.
 
 | Key | What it does |
 |-|-|

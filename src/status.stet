@@ -9,6 +9,7 @@ pub type Status =
   | refused(Word, Refusal)
   | hint(Hint)
   | won
+  | won_the_last
   | blocked(Obstacle)
   | fits
   | unknown_word
@@ -32,7 +33,8 @@ pub fn status_of(app: App) -> Status {
   claim match result {
     :refused(word, refusal) => is_reason(refusal, app.game, word)
     :hint(hint) => app.notice == :hint(hint)
-    :won => app.game.is_won()
+    :won => app.game.is_won() and app.number < Int.max_value()
+    :won_the_last => app.game.is_won() and app.number == Int.max_value()
     :blocked(obstacle) => app.game.worm.ghost(app.draft).bump?.obstacle == obstacle
     :fits => is_playable(app.game, app.draft)
     :unknown_word => every word in app.game.bank { not app.draft.is_prefix_of(word) }
@@ -45,7 +47,7 @@ pub fn status_of(app: App) -> Status {
   claim if result is :hint(:play(word)) { is_playable(app.game, word) }
 
   // It never keeps quiet about a win, a refusal, a draft that Enter would play, or a dead end.
-  claim if app.game.is_won() { result == :won }
+  claim if app.game.is_won() { result is :won | :won_the_last }
   claim if app.notice is some(:refused(word, refusal)) { result == :refused(word, refusal) }
   claim if app.notice is none and not app.game.is_won() and is_playable(app.game, app.draft) {
     result == :fits
@@ -61,7 +63,10 @@ pub fn status_of(app: App) -> Status {
   game = app.game
   if app.notice is some(:refused(word, refusal)) { return :refused(word, refusal) }
   if app.notice is some(:hint(hint)) { return :hint(hint) }
-  if game.is_won() { return :won }
+  if game.is_won() {
+    return if app.number < Int.max_value() { :won } else { :won_the_last }
+  }
+
   if game.worm.ghost(app.draft).bump is some(bump) { return :blocked(bump.obstacle) }
   if game.bank.has(app.draft) { return :fits }
   if not game.bank.any(word => word.starts_with(app.draft)) { return :unknown_word }

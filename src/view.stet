@@ -131,6 +131,7 @@ fn status_line(status: Status) -> Run {
     :refused(word, refusal) => Run { text: "Refused: {quote(word)} {reason(refusal)}.", style: red }
     :hint(hint) => Run { text: "Hint: {hint_text(hint)}.", style: yellow }
     :won => Run { text: "The garden is full! Press Enter for the next one.", style: green }
+    :won_the_last => Run { text: "The garden is full! That was the last one.", style: green }
     :blocked(obstacle) => Run { text: "That {collision(obstacle)}.", style: yellow }
     :fits => Run { text: "That fits. Press Enter to grow the worm." }
     :unknown_word => Run { text: "No word in the bank begins like that." }
