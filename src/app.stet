@@ -122,7 +122,11 @@ pub fn App.ask_for_hint(edit self) {
 
 pub fn App.is_flowering(self) -> Bool { @game.is_won() and @flowers < @game.worm.body.size }
 
-pub fn App.add_flower(edit self) { @flowers += 1 }
+pub fn App.add_flower(edit self) {
+  claim identical(self, App { ..old self, flowers: old @flowers + 1 })
+
+  @flowers += 1
+}
 
 pub fn App.restart(edit self) {
   claim @game.played.is_empty() and @draft.is_empty()

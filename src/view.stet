@@ -26,6 +26,9 @@ const green = Style { color: :green, bold: true }
 
 // This runs again after every key or timer, so change the state only inside a handler.
 pub fn show(edit app: App) {
+  // Neither drawing nor the passing of time changes the worm.
+  claim if handle_key never called { app.game == old app.game }
+
   ui.intercept_keys(event => handle_key(edit app, event))
   if app.is_flowering() and ui.every("flowers", flower_beat) { app.add_flower() }
   ui.canvas((edit screen) => put_centered(edit screen, page(app)))
