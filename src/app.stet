@@ -128,8 +128,17 @@ pub fn App.add_flower(edit self) {
   @flowers += 1
 }
 
+// It's the same garden with the same bank, and nothing has been played or typed.
+pub spec fn restarts(before: App, after: App) -> Bool {
+  after.number == before.number
+    and after.game.worm.garden == before.game.worm.garden
+    and after.game.bank == before.game.bank
+    and after.game.played.is_empty()
+    and after.draft.is_empty()
+}
+
 pub fn App.restart(edit self) {
-  claim @game.played.is_empty() and @draft.is_empty()
+  claim restarts(old self, self)
 
   @clear_draft()
   @game = Game.new(@game.worm.garden, @game.bank)

@@ -1,7 +1,7 @@
 // What the screen shows, and what each key does.
 import extra/term_ui as ui
 import extra/tui { Event, Frame, Run, Style }
-import ./app { App, erases, plays_draft }
+import ./app { App, erases, plays_draft, restarts }
 import ./bank_view
 import ./board
 import ./game { Refusal }
@@ -39,10 +39,18 @@ fn handle_key(edit app: App, event: Event) -> Bool {
   spec is_enter = event is :key(:enter, _) | :key(:char('j'), :ctrl)
   spec is_play_key = is_enter or event is :key(:char(' '), _)
   spec is_erase_key = event is :key(:backspace, _) | :key(:char('h'), :ctrl)
-  spec is_restart_or_move_key = event is :key(:page_up | :page_down, _) | :key(:char('r'), :ctrl)
+  spec is_restart_key = event is :key(:char('r'), :ctrl)
+  spec is_move_key = event is :key(:page_up | :page_down, _)
   claim if is_play_key and not (old app.draft).is_empty() { plays_draft(old app, app) }
+  claim if is_play_key
+      and (old app.draft).is_empty()
+      and not (is_enter and (old app.game).is_won()) {
+    identical(app, old app)
+  }
+
   claim if is_erase_key { erases(old app, app) }
-  claim is_play_key or is_erase_key or is_restart_or_move_key or app.game == old app.game
+  claim if is_restart_key { restarts(old app, app) }
+  claim is_play_key or is_erase_key or is_restart_key or is_move_key or app.game == old app.game
 
   // Enter does what the status line offers after a win.
   claim if is_enter and status_of(old app) == :won { app.number == old app.number + 1 }

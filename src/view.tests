@@ -54,6 +54,10 @@ test "Backspace erases a letter, Esc the whole word, and Ctrl-R the whole worm" 
   expect screen_after(each("ab\x1b", "wheel\rcurly\rne\x12", "\x7f", "\r")) == screen_after("")
 }
 
+test "Ctrl-R stays in the same garden" {
+  expect screen_after("ice\rri\x12", 2) == screen_after("", 2)
+}
+
 test "Backspace takes the last word back to be edited" {
   expect screen_after("wheel\rcurly\r\x7f") == screen_after("wheel\rcurly")
 }
