@@ -1,6 +1,6 @@
 // The state of the interface, and what the player can do to it.
 import ./game { Game, Refusal, can_be_filled, is_playable, is_reason }
-import ./hints { Hint }
+import ./hints { Hint, leads_to_a_win }
 import ./puzzle { Number, Puzzle }
 import ./steering { Letter, Word }
 
@@ -26,7 +26,7 @@ pub type App {
   // A refusal never outlasts its reason.
   claim if @notice is some(:refused(word, refusal)) { is_reason(refusal, @game, word) }
   // Nor does a hint outlast the worm that it's for.
-  claim if @notice is some(:hint(:play(word))) { is_playable(@game, word) }
+  claim if @notice is some(:hint(hint)) { leads_to_a_win(hint, @game) }
   // In a full garden Enter moves on, so there's no draft for it to drop, or notice to hide the win.
   claim if @game.is_won() { @draft.is_empty() and @notice is none }
 
@@ -114,6 +114,7 @@ pub fn App.play_draft(edit self) {
 
 pub fn App.ask_for_hint(edit self) {
   claim @game == old @game
+  claim @game.is_won() or @notice is some(:hint(_))
 
   hint = hints.hint_for(@game) else return
   @clear_draft()

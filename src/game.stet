@@ -32,6 +32,15 @@ pub spec fn can_be_filled(garden: Garden, bank: [Word]) -> Bool {
   }
 }
 
+// Some solution begins with the words that have been played.
+pub spec fn can_be_finished(garden: Garden, bank: [Word], played: [Word]) -> Bool {
+  any words: List<Word> {
+    any body: List<Segment> {
+      played.is_prefix_of(words) and is_solution(garden, bank, words, body)
+    }
+  }
+}
+
 pub type Refusal = not_in_bank | blocked(Bump)
 
 // The word is in the bank, and nothing is in its way.

@@ -1,22 +1,32 @@
 // Works out a hint from the worm as it is, which needn't be on the way to the known solution.
-import ./game { Game, is_playable }
+import ./game { Game, can_be_finished, is_playable }
 import ./steering { Word }
 
 pub type Hint = play(Word) | take_back(words: Int)
 
+// The hint can be followed, and the garden can still be filled afterward.
+pub spec fn leads_to_a_win(hint: Hint, game: Game) -> Bool {
+  (garden, bank, played) = (game.worm.garden, game.bank, game.played)
+  match hint {
+    :play(word) => is_playable(game, word) and can_be_finished(garden, bank, played + [word])
+    :take_back(words) =>
+      1 <= words <= played.size and can_be_finished(garden, bank, played[..played.size - words])
+  }
+}
+
 // Returns none if the garden is full already.
 pub fn hint_for(game: Game) -> Hint? {
   claim (result is none) == game.is_won()
-
-  // A hint can always be followed.
-  claim if result is some(:play(word)) { is_playable(game, word) }
-  claim if result is some(:take_back(words)) { 1 <= words <= game.played.size }
+  claim if result is some(hint) { leads_to_a_win(hint, game) }
 
   if game.is_won() { return none }
 
   var trial = copy game
   if winning_word(edit trial) is some(word) { return :play(word) }
   while trial.take_back() is not none {
+    invariant trial.worm.garden == game.worm.garden and trial.bank == game.bank
+    invariant trial.played.is_prefix_of(game.played)
+
     if winning_word(edit trial) is not none {
       return :take_back(game.played.size - trial.played.size)
     }
@@ -29,7 +39,7 @@ pub fn hint_for(game: Game) -> Hint? {
 // tries every sequence of words, but drops one as soon as it has walled a square off.
 fn winning_word(edit game: Game) -> Word? {
   claim game == old game
-  claim if result is some(word) { is_playable(game, word) }
+  claim if result is some(word) { leads_to_a_win(:play(word), game) }
 
   if game.worm.reach().size - 1 < game.worm.squares_left() { return none }
 

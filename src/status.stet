@@ -1,7 +1,7 @@
 // Decides what the status line says. The view puts it into words.
 import ./app { App }
 import ./game { Refusal, is_playable, is_reason }
-import ./hints { Hint }
+import ./hints { Hint, leads_to_a_win }
 import ./steering { Word }
 import ./worm { Obstacle }
 
@@ -32,7 +32,7 @@ pub fn status_of(app: App) -> Status {
   // Whatever it says is true.
   claim match result {
     :refused(word, refusal) => is_reason(refusal, app.game, word)
-    :hint(hint) => app.notice == :hint(hint)
+    :hint(hint) => app.notice == :hint(hint) and leads_to_a_win(hint, app.game)
     :won => app.game.is_won() and app.number < Int.max_value()
     :won_the_last => app.game.is_won() and app.number == Int.max_value()
     :blocked(obstacle) => app.game.worm.ghost(app.draft).bump?.obstacle == obstacle
@@ -44,11 +44,11 @@ pub fn status_of(app: App) -> Status {
     :silent => true
   }
 
-  claim if result is :hint(:play(word)) { is_playable(app.game, word) }
-
-  // It never keeps quiet about a win, a refusal, a draft that Enter would play, or a dead end.
+  // It never keeps quiet about a win, a refusal, a hint, a draft that Enter would play, or a dead
+  // end.
   claim if app.game.is_won() { result is :won | :won_the_last }
   claim if app.notice is some(:refused(word, refusal)) { result == :refused(word, refusal) }
+  claim if app.notice is some(:hint(hint)) { result == :hint(hint) }
   claim if app.notice is none and not app.game.is_won() and is_playable(app.game, app.draft) {
     result == :fits
   }
