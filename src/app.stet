@@ -145,10 +145,24 @@ pub fn App.restart(edit self) {
   @game = Game.new(@game.worm.garden, @game.bank)
 }
 
+spec fn App.game_in(self, number: Number) -> Game? {
+  if number == @number { @game } else { @put_aside.get(number) }
+}
+
+// Every worm that had grown is still in its garden, as it was.
+pub spec fn keeps_worms(before: App, after: App) -> Bool {
+  every number: Number {
+    if before.game_in(number) is some(game) and not game.played.is_empty() {
+      after.game_in(number) == game
+    }
+  }
+}
+
 // Goes this many gardens on, or back if it's negative. There's no garden before the first.
 pub fn App.move_by(edit self, gardens: Int) {
   spec wanted = old @number + gardens
   claim if 1 <= wanted <= Int.max_value() { @number == wanted } else { identical(self, old self) }
+  claim keeps_worms(old self, self)
 
   number = @number.checked_add(gardens) else return
   if number < 1 { return }

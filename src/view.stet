@@ -1,7 +1,7 @@
 // What the screen shows, and what each key does.
 import extra/term_ui as ui
 import extra/tui { Event, Frame, Run, Style }
-import ./app { App, erases, plays_draft, restarts }
+import ./app { App, erases, keeps_worms, plays_draft, restarts }
 import ./bank_view
 import ./board
 import ./game { Refusal }
@@ -50,6 +50,7 @@ fn handle_key(edit app: App, event: Event) -> Bool {
 
   claim if is_erase_key { erases(old app, app) }
   claim if is_restart_key { restarts(old app, app) }
+  claim if is_move_key or app.number != old app.number { keeps_worms(old app, app) }
   claim is_play_key or is_erase_key or is_restart_key or is_move_key or app.game == old app.game
 
   // Enter does what the status line offers after a win.
