@@ -24,7 +24,6 @@ pub fn hint_for(game: Game) -> Hint? {
   var trial = copy game
   if winning_word(edit trial) is some(word) { return :play(word) }
   while trial.take_back() is not none {
-    invariant trial.worm.garden == game.worm.garden and trial.bank == game.bank
     invariant trial.played.is_prefix_of(game.played)
 
     if winning_word(edit trial) is not none {

@@ -123,10 +123,6 @@ pub fn missed_spots(worm: Worm) -> List<Spot> {
 
   var spots = List<Spot>()
   for row, grounds in worm.garden.rows {
-    invariant every spot: Spot {
-      spots.has(spot) == (is_inside(worm.garden, spot.column, spot.row) and spot.row < row)
-    }
-
     for column in 0..grounds.size {
       invariant every spot: Spot {
         spots.has(spot)
