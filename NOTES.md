@@ -5,6 +5,9 @@
 - **May a bank word be used twice?** Here it may, since "any sequence of bank words" wins.
 - **Does a letter turn the worm before or after it grows?** Here it turns first, and the letter is
   written on the square that it then grows into.
+- **Should a pasted word be typed?** Here a paste is ignored, since the program "reads single keys".
+- **Must the first move be a choice?** Here it needn't be. In about one garden in 200, such as 633,
+  only one bank word fits at the burrow. Ruling that out would change those gardens.
 
 ## Rules that must always hold
 1. The worm grows one square for each letter: straight ahead for a vowel, to its left for a
@@ -22,6 +25,9 @@
 - Any letters can be typed, and have a ghost. A word is only refused when it's played, and is then
   cleared.
 - Ctrl-J is Enter and Ctrl-H is Backspace, since that's what some terminals send for them.
+- Enter or Space with nothing typed leaves a hint or a refusal showing.
+- Alt with a key counts as Esc and then that key, so it clears what's typed.
+- The arrows beside the bank's words are left out where there's no room, as in the largest gardens.
 - A bank is in alphabetical order. Besides the solution it has decoys, which each fit somewhere.
 - Stones take up at most a quarter of a garden.
 - No garden is locked, and hints are free. A worm waits in its garden until the program ends.

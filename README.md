@@ -51,6 +51,8 @@ Proved, for every garden and every word:
 - Enter or Space accepts a typed word exactly when it's in the bank and fits, even if it was played
   before. A refused word leaves the worm as it was. Only those two keys, Backspace, Ctrl-R, Page Up
   and Page Down can change the worm.
+- Backspace erases one letter, or takes back one word. Ctrl-R starts again with the same garden and
+  bank. Changing gardens loses no worm, and Enter goes to the next garden whenever that's offered.
 - The ghost follows the whole typed word, up to the first thing in its way. Its squares are the ones
   that are drawn for it, and an accepted word grows the worm into just those.
 - The garden is won exactly when every square but the stones is covered.
@@ -58,7 +60,8 @@ Proved, for every garden and every word:
   burrow by the fence, facing inward.
 - The message that's chosen for the status line is true: why a word was refused, what's in the
   ghost's way, which letter is fixed there, that a word fits, that none does, or that you've won.
-- A hint names a bank word that fits, or no more words to take back than you've played.
+- A hint names a bank word that fits, or no more words to take back than you've played. Once you've
+  followed it, the garden can still be filled. That holds for as long as the hint is shown.
 
 The proofs are about calls that return, so they don't say that a search finishes or that nothing
 panics. They begin at a key that has been read, and end before the cells of the screen.
@@ -68,9 +71,11 @@ Checked every time that a garden is built: its known solution is played through,
 Only tested:
 - Where each square and letter lands on the screen, the status line's wording, the count of squares
   left, and what the other keys do. After each key, the screen is compared with a separate model of
-  the game, for generated keys from garden 1 and for a long game in a garden of each size.
-- That a hint leads to a win, and takes back as few words as it can. In gardens 1 to 10, the hint
-  for every possible worm is compared with a full search.
+  the game, for generated keys from garden 1 and for a long game in a garden of each size, as three
+  kinds of terminal send them.
+- That a hint only takes words back when the garden can't be filled from where you are, and takes
+  as few as it can. In gardens 1 to 10, the hint for every possible worm is compared with a full
+  search.
 - That building a garden finishes, that each decoy fits somewhere, and that stones take up at most a
   quarter. These are tried on gardens 1 to 40 and the last one.
 - The list of bank words on the screen, the flowers, small windows, starting and quitting. A script
