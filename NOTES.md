@@ -1,13 +1,7 @@
 # Notes
 
 ## Open questions about the spec
-- **Is Y a vowel?** Here it's a consonant, so it turns the worm right.
-- **May a bank word be used twice?** Here it may, since "any sequence of bank words" wins.
-- **Does a letter turn the worm before or after it grows?** Here it turns first, and the letter is
-  written on the square that it then grows into.
-- **Should a pasted word be typed?** Here a paste is ignored, since the program "reads single keys".
-- **Must the first move be a choice?** Here it needn't be. In about one garden in 200, such as 633,
-  only one bank word fits at the burrow. Ruling that out would change those gardens.
+None.
 
 ## Rules that must always hold
 1. The worm grows one square for each letter: straight ahead for a vowel, to its left for a
@@ -19,8 +13,13 @@
 5. I win exactly when the garden is full, whichever bank words I used.
 6. Every garden that I'm given can be filled with the words in its bank.
 7. The ghost shows just where the worm will go.
+8. A win gets exactly the stars that it earned: a worm whose try had a hint never gets the star for
+   none.
+9. I never lose a star, and I come back to each worm as I left it.
 
 ## Other rules
+- Y is a consonant. A letter turns the worm before it grows. A word may be used again.
+- A paste is ignored, and the first move needn't be a choice.
 - The worm's tail starts in a burrow by the fence, facing inward. That square counts as filled.
 - Any letters can be typed, and have a ghost. A word is only refused when it's played, and is then
   cleared.
@@ -30,7 +29,21 @@
 - The arrows beside the bank's words are left out where there's no room, as in the largest gardens.
 - A bank is in alphabetical order. Besides the solution it has decoys, which each fit somewhere.
 - Stones take up at most a quarter of a garden.
-- No garden is locked, and hints are free. A worm waits in its garden until the program ends.
+- No garden is locked.
+- A win earns a star for filling the garden, one if the try had no hint, and one if no way of filling
+  it has fewer words. A garden's best is the most from any one win.
+- A try begins on the first visit and at Ctrl-R, and nothing else ends it. A hint that only says to
+  take words back is a hint too. In a full garden ? gives no hint, and costs nothing.
+- The garden that I'm in, every worm, each try's hint and each garden's best are saved as I play.
+  Typed letters aren't.
+- A file that isn't a save is left untouched, and the program exits with 1. If the file can't be
+  written, play goes on, and the screen says "Not saved" until it can.
+- A second copy on the same file never saves, even after the first has quit.
+- A saved worm is cut just before its first word that isn't in the bank or doesn't fit. The stars
+  stay.
+- No key changes a worm while the map is open. A move that would pass the first or the last garden
+  stops there.
 - A window that's too small shows the size that's needed, and the keys still work.
-- Leaving from any garden but the first prints the command to come back to it.
-- Changing the word list, the stages or the search changes which garden each number gives.
+- Leaving prints the command to come back only if my place wasn't saved.
+- Changing the word list, the stages or the search changes which garden each number gives, and so
+  cuts the worms that are saved.
