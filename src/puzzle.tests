@@ -1,4 +1,6 @@
-import ./pictures { game_of }
+import codec
+import sha256
+import ./pictures { game_of, model_of }
 import ./steering { word_of }
 
 fn check(number: Number) {
@@ -59,4 +61,18 @@ fn fixed_letters_in(number: Number) -> Int {
 
 test "fixed letters begin in garden 7, and there are more in later ones" {
   expect [1, 6, 7, 10, 14, 18].map(number => fixed_letters_in(number)) == [0, 0, 2, 3, 4, 5]
+}
+
+// Saved worms are only words, so they rely on this.
+test "each number gives the garden and the bank that it always has" {
+  set_time_limit(120s)
+  var described = ""
+  for number in [1, 2, 4, 7, 10, 14, 18, 22, 633, Int.max_value()] {
+    puzzle = Puzzle.numbered(number)
+    model = model_of(puzzle.garden, puzzle.bank)
+    described.add("{model.picture.join("/")} {model.bank.join(" ")}\n")
+  }
+
+  expect codec.hex(sha256.sha256(described.bytes))
+    == "a9c11cd41fe0858ac2a8408c551039c28858c82a5510c51848047faf15d66310"
 }
