@@ -40,7 +40,7 @@ fn winning_word(edit game: Game) -> Word? {
   claim game == old game
   claim if result is some(word) { leads_to_a_win(:play(word), game) }
 
-  if game.worm.reach().size - 1 < game.worm.squares_left() { return none }
+  if game.worm.has_walled_off_a_square() { return none }
 
   for word in copy game.bank {
     game.play(word) catch _ { continue }

@@ -139,6 +139,9 @@ pub fn Worm.squares_left(self) -> Int {
   open_squares - @body.size - 1  // The tail covers the burrow.
 }
 
+// If so, no words can fill the garden from here.
+pub fn Worm.has_walled_off_a_square(self) -> Bool { @reach().size - 1 < @squares_left() }
+
 // Returns the head's square, and every square left to fill that isn't walled off from it.
 pub fn Worm.reach(self) -> List<Spot> {
   var reached: List<Spot> = [@head().spot], done = 0
