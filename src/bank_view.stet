@@ -17,7 +17,7 @@ pub fn draw(app: App, size: (Int, Int)) -> Frame {
   var frame = Frame.new(size)
   frame.put(0, 0, "Word bank", Style { bold: true, underline: true })
 
-  bank = app.game.bank
+  bank = app.visit.game.bank
   columns = bank.size.ceil_div(frame.rows - 2)
   rows = bank.size.ceil_div(columns)
   longest = bank.map(word => word.size).max() else panic("a bank holds its solution")

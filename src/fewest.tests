@@ -1,4 +1,3 @@
-import ./model { Model }
 import ./pictures { garden_of, model_of }
 import ./steering { word_of }
 
@@ -17,16 +16,8 @@ test "garden 1 takes 3 words, garden 22 takes 11, and garden 32 one less than it
   expect fewest_words(puzzle) == expected and puzzle.solution.size == known
 }
 
-// Tries every sequence of words, with none of the real search's shortcuts.
-fn fewest_by_model(model: Model) -> Int? {
-  if model.is_full() { return model.played.size }
-  model.fitting_words()
-    .filter_map(word => fewest_by_model(Model { ..model, played: model.played + [word] }))
-    .min()
-}
-
 test "the fewest agrees with a full search" {
   set_time_limit(120s)
   puzzle = Puzzle.numbered(each(1, 2, 3, 4, 5, 6, 7, 8, 9, 10, 14, 32))
-  expect fewest_by_model(model_of(puzzle.garden, puzzle.bank)) == fewest_words(puzzle)
+  expect model_of(puzzle.garden, puzzle.bank).shortest_win() == fewest_words(puzzle)
 }

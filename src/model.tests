@@ -2,12 +2,14 @@
 // program's code, so that a slip there can't be in here too.
 
 // `picture` is as in pictures.tests, and words are in capitals. `notice` is a refusal or a hint.
+// `fewest` is from `with_fewest`.
 pub data Model {
   picture: List<Text>,
   bank: List<Text>,
   played: List<Text> = [],
   draft: Text = "",
   notice: Text? = none,
+  fewest: Int? = none,
 }
 
 // A square, the direction that the worm came into it by, and its letter.
@@ -65,6 +67,16 @@ pub fn Model.squares_left(self) -> Int {
 
 pub fn Model.is_full(self) -> Bool { @squares_left() == 0 }
 
+// Tries every sequence of words from here, with none of the real search's shortcuts.
+pub fn Model.shortest_win(self) -> Int? {
+  if @is_full() { return @played.size }
+  @fitting_words()
+    .filter_map(word => Model { ..self, played: @played + [word] }.shortest_win())
+    .min()
+}
+
+pub fn Model.with_fewest(self) -> Model { Model { ..self, fewest: @shortest_win() } }
+
 pub fn Model.set_draft(edit self, take draft: Text) {
   if not @is_full() { (@draft, @notice) = (draft, none) }
 }
@@ -88,6 +100,11 @@ pub fn Model.backspace(edit self) {
 
 fn shortened(word: Str) -> Text {
   if word.size > 20 { "…{word.last_bytes(20)}" } else { word }
+}
+
+pub fn Model.score(self) -> Text {
+  fewest = @fewest else panic("it hasn't been worked out")
+  "{@played.size.with_noun("word", "words")} used, fewest {fewest}"
 }
 
 pub fn Model.prompt(self) -> Text {

@@ -26,7 +26,7 @@ type Match {
 
 fn Match.new(number: Number, keyboard: Keyboard) -> Match {
   app = App.new(number)
-  model = model_of(app.game.worm.garden, app.game.bank)
+  model = model_of(app.visit.game.worm.garden, app.visit.game.bank).with_fewest()
   Match { app, session: ui.Session.new((80, 24)), keyboard, number, model }
 }
 
@@ -42,7 +42,8 @@ fn Match.expect_screen(self, screen: Str) {
   top = lines.find_where(line => line.starts_with("╭")) else panic("the fence has no top")
   bottom = lines.find_where(line => line.starts_with("╰")) else panic("the fence has no bottom")
   left = @model.squares_left().with_noun("square", "squares")
-  expect lines[top - 1] == "Words That Wriggle   Garden {@number}   {left} left"
+  expect lines[top - 2] == "Words That Wriggle   Garden {@number}   {left} left"
+  expect lines[top - 1] == @model.score()
   expect lines[top + 1..bottom].map(line => "{line.split_text("│").list()[1]}") == @model.board()
   expect lines[bottom + 1] == @model.prompt()
   expect lines[bottom + 2] == @model.status()
@@ -76,7 +77,8 @@ fn Match.go_to(edit self, number: Int, keys: Str) {
     @model.set_draft("")
     @others[@number] = @model
     @number = number
-    @model = @others.get(number) else model_of(@app.game.worm.garden, @app.game.bank)
+    @model = @others.get(number)
+      else model_of(@app.visit.game.worm.garden, @app.visit.game.bank).with_fewest()
   }
 
   @expect_screen(screen)
@@ -150,7 +152,7 @@ fn Match.act(edit self, action: Action) {
     :up => @browse(false)
     :hint => @follow_hint()
     :restart => {
-      @model = Model { picture: @model.picture, bank: @model.bank }
+      @model = Model { picture: @model.picture, bank: @model.bank, fewest: @model.fewest }
       @expect_after("\x12")
     }
     :page_up => @go_to(@number - 1, "\x1b[5~")

@@ -19,11 +19,12 @@ pub type Status =
   | silent
 
 spec fn is_stuck(app: App) -> Bool {
-  not app.game.is_won() and every word in app.game.bank { not is_playable(app.game, word) }
+  not app.visit.game.is_won()
+    and every word in app.visit.game.bank { not is_playable(app.visit.game, word) }
 }
 
 spec fn has_fixed_letters(app: App) -> Bool {
-  any row in app.game.worm.garden.rows {
+  any row in app.visit.game.worm.garden.rows {
     any ground in row { ground is :fixed(_) }
   }
 }
@@ -31,36 +32,38 @@ spec fn has_fixed_letters(app: App) -> Bool {
 pub fn status_of(app: App) -> Status {
   // Whatever it says is true.
   claim match result {
-    :refused(word, refusal) => is_reason(refusal, app.game, word)
-    :hint(hint) => app.notice == :hint(hint) and leads_to_a_win(hint, app.game)
-    :won => app.game.is_won() and app.number < Int.max_value()
-    :won_the_last => app.game.is_won() and app.number == Int.max_value()
-    :blocked(obstacle) => app.game.worm.ghost(app.draft).bump?.obstacle == obstacle
-    :fits => is_playable(app.game, app.draft)
-    :unknown_word => every word in app.game.bank { not app.draft.is_prefix_of(word) }
+    :refused(word, refusal) => is_reason(refusal, app.visit.game, word)
+    :hint(hint) => app.notice == :hint(hint) and leads_to_a_win(hint, app.visit.game)
+    :won => app.visit.game.is_won() and app.number < Int.max_value()
+    :won_the_last => app.visit.game.is_won() and app.number == Int.max_value()
+    :blocked(obstacle) => app.visit.game.worm.ghost(app.draft).bump?.obstacle == obstacle
+    :fits => is_playable(app.visit.game, app.draft)
+    :unknown_word => every word in app.visit.game.bank { not app.draft.is_prefix_of(word) }
     :stuck => is_stuck(app)
-    :welcome => app.game.played.is_empty() and not has_fixed_letters(app)
-    :welcome_to_fixed_letters => app.game.played.is_empty() and has_fixed_letters(app)
+    :welcome => app.visit.game.played.is_empty() and not has_fixed_letters(app)
+    :welcome_to_fixed_letters => app.visit.game.played.is_empty() and has_fixed_letters(app)
     :silent => true
   }
 
   // It never keeps quiet about a win, a refusal, a hint, a draft that Enter would play, or a dead
   // end.
-  claim if app.game.is_won() { result is :won | :won_the_last }
+  claim if app.visit.game.is_won() { result is :won | :won_the_last }
   claim if app.notice is some(:refused(word, refusal)) { result == :refused(word, refusal) }
   claim if app.notice is some(:hint(hint)) { result == :hint(hint) }
-  claim if app.notice is none and not app.game.is_won() and is_playable(app.game, app.draft) {
+  claim if app.notice is none
+      and not app.visit.game.is_won()
+      and is_playable(app.visit.game, app.draft) {
     result == :fits
   }
 
   claim if app.notice is none
       and app.draft.is_empty()
       and is_stuck(app)
-      and not app.game.bank.is_empty() {
+      and not app.visit.game.bank.is_empty() {
     result == :stuck
   }
 
-  game = app.game
+  game = app.visit.game
   if app.notice is some(:refused(word, refusal)) { return :refused(word, refusal) }
   if app.notice is some(:hint(hint)) { return :hint(hint) }
   if game.is_won() {

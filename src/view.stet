@@ -8,12 +8,14 @@ import ./game { Refusal }
 import ./hints { Hint }
 import ./status { Status, status_of }
 import ./steering { Word, capitals }
+import ./visit { Visit }
 import ./worm { Obstacle }
 
 const page_columns = 76
 
-// The title is above the garden, and the draft, the status, the legend and the keys are below it.
-const rows_around_garden = 6
+// The title and the score are above the garden, and the draft, the status, the legend and the keys
+// are below it.
+const rows_around_garden = 7
 
 const flower_beat = 50ms
 
@@ -27,7 +29,7 @@ const green = Style { color: :green, bold: true }
 // This runs again after every key or timer, so change the state only inside a handler.
 pub fn show(edit app: App) {
   // Neither drawing nor the passing of time changes the worm.
-  claim if handle_key never called { app.game == old app.game }
+  claim if handle_key never called { app.visit.game == old app.visit.game }
 
   ui.intercept_keys(event => handle_key(edit app, event))
   if app.is_flowering() and ui.every("flowers", flower_beat) { app.add_flower() }
@@ -44,14 +46,18 @@ fn handle_key(edit app: App, event: Event) -> Bool {
   claim if is_play_key and not (old app.draft).is_empty() { plays_draft(old app, app) }
   claim if is_play_key
       and (old app.draft).is_empty()
-      and not (is_enter and (old app.game).is_won()) {
+      and not (is_enter and (old app.visit.game).is_won()) {
     identical(app, old app)
   }
 
   claim if is_erase_key { erases(old app, app) }
   claim if is_restart_key { restarts(old app, app) }
   claim if is_move_key or app.number != old app.number { keeps_worms(old app, app) }
-  claim is_play_key or is_erase_key or is_restart_key or is_move_key or app.game == old app.game
+  claim is_play_key
+    or is_erase_key
+    or is_restart_key
+    or is_move_key
+    or app.visit.game == old app.visit.game
 
   // Enter does what the status line offers after a win.
   claim if is_enter and status_of(old app) == :won { app.number == old app.number + 1 }
@@ -60,7 +66,7 @@ fn handle_key(edit app: App, event: Event) -> Bool {
   match event {
     :key(:char('q'), :ctrl) => ui.quit()
     :key(:char('r'), :ctrl) => app.restart()
-    :key(:enter, _) | :key(:char('j'), :ctrl) if app.game.is_won() => app.move_by(1)
+    :key(:enter, _) | :key(:char('j'), :ctrl) if app.visit.game.is_won() => app.move_by(1)
     :key(:page_down, _) => app.move_by(1)
     :key(:page_up, _) => app.move_by(-1)
     :key(:enter | :char(' '), _) | :key(:char('j'), :ctrl) => app.play_draft()
@@ -91,20 +97,21 @@ fn put_centered(edit screen: Frame, page: Frame) {
 
 fn page(app: App) -> Frame {
   // The ghost that's drawn is the whole draft's, which is the one that Enter grows the worm into.
-  claim before board.draw_ghost(_, _, ghost) { ghost == app.game.worm.ghost(app.draft) }
-  claim app.game.is_won() or board.draw_ghost called
+  claim before board.draw_ghost(_, _, ghost) { ghost == app.visit.game.worm.ghost(app.draft) }
+  claim app.visit.game.is_won() or board.draw_ghost called
 
-  var garden = board.draw(app.game, app.draft)
-  if app.game.is_won() { board.draw_flowers(edit garden, app.game, app.flowers) }
+  var garden = board.draw(app.visit.game, app.draft)
+  if app.visit.game.is_won() { board.draw_flowers(edit garden, app.visit.game, app.flowers) }
 
   var frame = Frame.new((page_columns, garden.rows + rows_around_garden))
   frame.put_row(1, 0, title(app))
-  frame.put_frame(0, 1, garden)
+  frame.put_row(1, 1, score(app.visit))
+  frame.put_frame(0, 2, garden)
 
   bank_column = garden.columns + 2
-  frame.put_frame(bank_column, 1, bank_view.draw(app, (page_columns - bank_column, garden.rows)))
+  frame.put_frame(bank_column, 2, bank_view.draw(app, (page_columns - bank_column, garden.rows)))
 
-  below = garden.rows + 1
+  below = garden.rows + 2
   frame.put_row(1, below, prompt(app))
   frame.put_row(1, below + 1, [status_line(status_of(app))])
   frame.put_row(1, below + 2, bank_view.legend())
@@ -119,7 +126,7 @@ fn page(app: App) -> Frame {
 }
 
 fn title(app: App) -> List<Run> {
-  left = app.game.worm.squares_left()
+  left = app.visit.game.worm.squares_left()
   [
     Run { text: "Words That Wriggle", style: green },
     Run { text: "   Garden {app.number}", style: strong },
@@ -127,8 +134,13 @@ fn title(app: App) -> List<Run> {
   ]
 }
 
+fn score(visit: Visit) -> List<Run> {
+  used = visit.game.played.size.with_noun("word", "words")
+  [Run { text: "{used} used, fewest {visit.fewest}" }]
+}
+
 fn prompt(app: App) -> List<Run> {
-  if app.game.is_won() { return [] }
+  if app.visit.game.is_won() { return [] }
   [Run { text: "> {quote(app.draft)}", style: strong }, Run { text: "_", style: faint }]
 }
 

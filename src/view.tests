@@ -83,7 +83,13 @@ test "the status line says that no word fits, but not while even one does" {
 test "a word that's in the worm already can be played again" {
   var player = Player.new(2)
   expect not player.press("ice\rridge\rice\r").contains("Refused")
-  expect player.app.game.played.map(word => capitals(word)) == ["ICE", "RIDGE", "ICE"]
+  expect player.app.visit.game.played.map(word => capitals(word)) == ["ICE", "RIDGE", "ICE"]
+}
+
+test "the words in the worm are counted against the fewest, a repeated one each time" {
+  expect screen_after("").contains("0 words used, fewest 3")
+  expect screen_after("wheel curly \x7f").contains("1 word used, fewest 3")
+  expect screen_after("ice ridge ice ", 2).contains("3 words used, fewest 4")
 }
 
 test "a very long draft shows its end" {
@@ -114,8 +120,8 @@ test "each garden shows its whole bank in 80 by 24, and can be won by typing" {
 }
 
 test "a window that's too small says what it needs" {
-  var player = Player.new(1, each((75, 24), (80, 16)))
-  expect player.press("").contains("76 columns by 17 rows")
+  var player = Player.new(1, each((75, 24), (80, 17)))
+  expect player.press("").contains("76 columns by 18 rows")
 }
 
 test "the keys still work in a window that's too small" {
@@ -192,12 +198,13 @@ test "whatever is pressed, the worm only grows into the ghost that was shown" (
     after = player.app
     if after.number != 1 { return }
     match press {
-      :enter if after.game != before.game => {
-        ghost = before.game.worm.ghost(before.draft)
-        expect ghost.bump is none and after.game.worm.body == before.game.worm.body + ghost.path
+      :enter if after.visit.game != before.visit.game => {
+        ghost = before.visit.game.worm.ghost(before.draft)
+        expect ghost.bump is none
+          and after.visit.game.worm.body == before.visit.game.worm.body + ghost.path
       }
       :backspace | :restart | :win => {}
-      else => expect after.game == before.game
+      else => expect after.visit.game == before.visit.game
     }
   }
 }
