@@ -18,7 +18,7 @@ pub type App {
   pub readonly notice: Notice? = none,
   // How far the flowers have spread along a worm that fills its garden.
   pub readonly flowers: Size = 0,
-  // The worms in other gardens, which wait there until the player comes back.
+  // The worms and stars in other gardens, which wait there until the player comes back.
   put_aside: Map<Number, Visit> = Map(),
 }
   // A refusal never outlasts its reason.
@@ -114,7 +114,7 @@ pub fn App.ask_for_hint(edit self) {
   claim @visit.game == old @visit.game
   claim @visit.game.is_won() or @notice is some(:hint(_))
 
-  hint = hints.hint_for(@visit.game) else return
+  hint = @visit.take_hint() else return
   @clear_draft()
   @notice = :hint(hint)
 }
@@ -168,7 +168,7 @@ pub fn App.move_by(edit self, gardens: Int) {
   if number < 1 { return }
 
   @clear_draft()
-  if not @visit.game.played.is_empty() { @put_aside[@number] = @visit }
+  if not @visit.is_blank() { @put_aside[@number] = @visit }
   @visit = @put_aside.swap_remove(number) else Visit.new(Puzzle.numbered(number))
   @number = number
 }

@@ -10,6 +10,8 @@ pub data Model {
   draft: Text = "",
   notice: Text? = none,
   fewest: Int? = none,
+  had_hint: Bool = false,
+  wins: List<Int> = [],  // the stars of each win so far
 }
 
 // A square, the direction that the worm came into it by, and its letter.
@@ -90,7 +92,20 @@ pub fn Model.enter(edit self) {
     @notice = "Refused: {word} {why}."
   } else {
     @played.push(word)
+    if @is_full() { @wins.push(@stars()) }
   }
+}
+
+fn Model.stars(self) -> Int {
+  [true, not @had_hint, @fewest == @played.size].count(star => star)
+}
+
+pub fn Model.best(self) -> Int { @wins.max() else 0 }
+
+pub fn star_marks(stars: Int) -> Str { ["☆☆☆", "★☆☆", "★★☆", "★★★"][stars] }
+
+pub fn Model.restart(edit self) {
+  (@played, @draft, @notice, @had_hint) = ([], "", none, false)
 }
 
 pub fn Model.backspace(edit self) {
@@ -102,13 +117,28 @@ fn shortened(word: Str) -> Text {
   if word.size > 20 { "…{word.last_bytes(20)}" } else { word }
 }
 
+fn Model.fewest_words(self) -> Int { @fewest else panic("it hasn't been worked out") }
+
 pub fn Model.score(self) -> Text {
-  fewest = @fewest else panic("it hasn't been worked out")
-  "{@played.size.with_noun("word", "words")} used, fewest {fewest}"
+  hint = match (@had_hint, @is_full()) {
+    (true, _) => "This try has had a hint"
+    (false, true) => "No hint"
+    (false, false) => "No hint yet (one costs a star)"
+  }
+
+  used = @played.size.with_noun("word", "words")
+  "Best {star_marks(@best())}   {used} used, fewest {@fewest_words()}   {hint}"
 }
 
+// Returns the row below the garden.
 pub fn Model.prompt(self) -> Text {
-  if @is_full() { "" } else { "> {shortened(@draft)}_" }
+  if not @is_full() { return "> {shortened(@draft)}_" }
+  match @stars() {
+    3 => "★★★ You won 3 stars!"
+    2 if @had_hint => "★★☆ You won 2 stars: this try had a hint."
+    2 => "★★☆ You won 2 stars: {@fewest_words()} words can do it."
+    else => "★☆☆ You won 1 star: this try had a hint, and {@fewest_words()} words can do it."
+  }
 }
 
 pub fn Model.status(self) -> Text {

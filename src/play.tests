@@ -103,7 +103,7 @@ fn Match.follow_hint(edit self) {
   screen = @send("?")
   hint = screen.lines().map(line => line.trim()).first_where(line => line.starts_with("Hint: "))
     else panic("there's no hint")
-  (@model.draft, @model.notice) = ("", hint)
+  (@model.draft, @model.notice, @model.had_hint) = ("", hint, true)
   @expect_screen(screen)
 
   if hint.strip_prefix("Hint: try ") is some(rest) {
@@ -152,7 +152,7 @@ fn Match.act(edit self, action: Action) {
     :up => @browse(false)
     :hint => @follow_hint()
     :restart => {
-      @model = Model { picture: @model.picture, bank: @model.bank, fewest: @model.fewest }
+      @model.restart()
       @expect_after("\x12")
     }
     :page_up => @go_to(@number - 1, "\x1b[5~")

@@ -6,6 +6,7 @@ import ./bank_view
 import ./board
 import ./game { Refusal }
 import ./hints { Hint }
+import ./star_view
 import ./status { Status, status_of }
 import ./steering { Word, capitals }
 import ./visit { Visit }
@@ -112,7 +113,7 @@ fn page(app: App) -> Frame {
   frame.put_frame(bank_column, 2, bank_view.draw(app, (page_columns - bank_column, garden.rows)))
 
   below = garden.rows + 2
-  frame.put_row(1, below, prompt(app))
+  frame.put_row(1, below, if app.visit.game.is_won() { reward(app.visit) } else { prompt(app) })
   frame.put_row(1, below + 1, [status_line(status_of(app))])
   frame.put_row(1, below + 2, bank_view.legend())
   frame.put(
@@ -136,11 +137,35 @@ fn title(app: App) -> List<Run> {
 
 fn score(visit: Visit) -> List<Run> {
   used = visit.game.played.size.with_noun("word", "words")
-  [Run { text: "{used} used, fewest {visit.fewest}" }]
+  [
+    Run { text: "Best " },
+    star_view.draw(visit.best),
+    Run { text: "   {used} used, fewest {visit.fewest}   {hint_note(visit)}" },
+  ]
+}
+
+fn hint_note(visit: Visit) -> Str {
+  if visit.had_hint { return "This try has had a hint" }
+  if visit.game.is_won() { "No hint" } else { "No hint yet (one costs a star)" }
+}
+
+// The stars that a win earned, and why any is missing.
+fn reward(visit: Visit) -> List<Run> {
+  var reasons = List<Text>()
+  if visit.had_hint { reasons.push("this try had a hint") }
+  if visit.has_spare_words() {
+    reasons.push("{visit.fewest.with_noun("word", "words")} can do it")
+  }
+
+  stars = visit.stars()
+  ending = if reasons.is_empty() { "!" } else { ": {reasons.join(", and ")}." }
+  [
+    star_view.draw(stars),
+    Run { text: " You won {stars.with_noun("star", "stars")}{ending}", style: strong },
+  ]
 }
 
 fn prompt(app: App) -> List<Run> {
-  if app.visit.game.is_won() { return [] }
   [Run { text: "> {quote(app.draft)}", style: strong }, Run { text: "_", style: faint }]
 }
 

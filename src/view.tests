@@ -152,14 +152,57 @@ const down = "\x1b[B"
 test "the arrows go around the bank, from whatever has been typed" {
   expect screen_after(each(down, down.repeat(5), up.repeat(4))) == screen_after("curly")
   expect screen_after(each(up, "w\t", "curly\x1b[Z")) == screen_after("wheel")
-  expect screen_after("wheel curly neat {down}\x7f") == screen_after("wheel curly neat")
+  expect screen_after("wheel curly neat {down}\x7f")
+    == screen_after("wheel curly neat").replace("☆☆☆", "★★★")
 }
 
 test "? gives a hint, until the next key" {
   expect screen_after("ne?").contains("Hint: try WHEEL.")
   expect screen_after("jar\r?").contains("Take back 1 word.")
-  expect screen_after("?w") == screen_after("w")
+  expect screen_after("?w")
+    == screen_after("w").replace("No hint yet (one costs a star)", "This try has had a hint")
   expect screen_after("wheel curly neat ?") == screen_after("wheel curly neat ")
+}
+
+test "the screen says beforehand that a hint costs a star" {
+  expect screen_after("")
+    .contains("Best ☆☆☆   0 words used, fewest 3   No hint yet (one costs a star)")
+  expect screen_after(each("?", "jar ?")).contains("This try has had a hint")
+}
+
+test "a hint costs a star until Ctrl-R, and the best never falls" {
+  var player = Player.new(1)
+  _ = player.press("?wheel \x7f\x1b")
+  hinted = player.press("{page_down}{page_up}wheel curly neat ")
+  expect hinted.contains("★★☆ You won 2 stars: this try had a hint.")
+    and hinted.contains("Best ★★☆")
+  expect player.press("\x12wheel curly neat ").contains("★★★ You won 3 stars!")
+  again = player.press("\x12?wheel curly neat ")
+  expect again.contains("You won 2 stars") and again.contains("Best ★★★")
+  expect player.press("\x12{page_down}{page_up}").contains("Best ★★★")
+}
+
+test "a hint belongs to its own garden" {
+  expect screen_after("?{page_up}wheel curly neat ", 2).contains("You won 3 stars!")
+}
+
+const twelve_words = "pod leafy vine coop nook bee aloe ice avenue lilac yard ice "
+const eleven_words = "pod leafy vine coop nook bee aloe ice avenue lilac pergola "
+
+test "a spare word costs a star, but ? in a full garden and words taken back don't" {
+  var player = Player.new(22)
+  expect player.press(twelve_words).contains("★★☆ You won 2 stars: 11 words can do it.")
+  expect player.press("?\x7f\x7f\x7f\x7f\x7f\x7f\x7f\x7f\x7fpergola ").contains("You won 3 stars!")
+}
+
+test "stars from different wins don't add up" {
+  var player = Player.new(22)
+  expect player.press(twelve_words).contains("You won 2 stars")
+  hinted = player.press("\x12?{eleven_words}")
+  expect hinted.contains("You won 2 stars: this try had a hint.") and hinted.contains("Best ★★☆")
+  both = player.press("\x12?{twelve_words}")
+  expect both.contains("★☆☆ You won 1 star: this try had a hint, and 11 words can do it.")
+  expect both.contains("Best ★★☆")
 }
 
 test "flowers come up after a win, and go when a word is taken back" {
@@ -171,7 +214,7 @@ test "flowers come up after a win, and go when a word is taken back" {
   }
 
   expect player.session.next_timeout() is none
-  expect player.press("\x7f") == screen_after("wheel curly neat")
+  expect player.press("\x7f") == screen_after("wheel curly neat").replace("☆☆☆", "★★★")
 }
 
 table Press | keys: Str {

@@ -1,11 +1,23 @@
 // How the player is doing in one garden.
 import ./fewest { fewest_words }
 import ./game { Game, can_be_filled }
+import ./hints { Hint }
 import ./puzzle { Puzzle }
 import ./steering { Word }
 
-// `fewest` is how few words can fill the garden.
-pub type Visit { pub readonly game: Game, pub readonly fewest: Size }
+pub const max_stars = 3
+
+pub type Stars = Int where 0 <= it <= max_stars
+
+pub type Visit {
+  pub readonly game: Game,
+  // How few words can fill the garden.
+  pub readonly fewest: Size,
+  // Whether this try has had a hint. Only `restart` begins another try.
+  pub readonly had_hint: Bool = false,
+  // The most stars from any one win.
+  pub readonly best: Stars = 0,
+}
   // The player is never in a garden that its bank can't fill.
   claim can_be_filled(@game.worm.garden, @game.bank)
 
@@ -15,9 +27,33 @@ pub fn Visit.new(puzzle: Puzzle) -> Visit {
   Visit { game: puzzle.start(), fewest: fewest_words(puzzle) }
 }
 
+pub fn Visit.has_spare_words(self) -> Bool { @game.played.size > @fewest }
+
+// Returns what the worm has earned as it is now, which is nothing until it fills the garden.
+pub fn Visit.stars(self) -> Stars {
+  if not @game.is_won() { return 0 }
+  1 + (if @had_hint { 0 } else { 1 }) + (if @has_spare_words() { 0 } else { 1 })
+}
+
 // Fails with a Refusal.
-pub fn Visit.play(edit self, word: Word) { @game.play(word) }
+pub fn Visit.play(edit self, word: Word) {
+  @game.play(word)
+  @best = max(@best, @stars())
+}
 
 pub fn Visit.take_back(edit self) -> Word? { @game.take_back() }
 
-pub fn Visit.restart(edit self) { @game = Game.new(@game.worm.garden, @game.bank) }
+// A full garden has no hint to give, so asking there costs nothing.
+pub fn Visit.take_hint(edit self) -> Hint? {
+  hint = try hints.hint_for(@game)
+  @had_hint = true
+  hint
+}
+
+pub fn Visit.restart(edit self) {
+  @game = Game.new(@game.worm.garden, @game.bank)
+  @had_hint = false
+}
+
+// There's nothing to remember, since a first visit would be just the same.
+pub fn Visit.is_blank(self) -> Bool { @game.played.is_empty() and not @had_hint and @best == 0 }
