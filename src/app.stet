@@ -1,6 +1,7 @@
 // The state of the interface, and what the player can do to it.
 import ./game { Game, Refusal, is_playable, is_reason }
 import ./hints { Hint, leads_to_a_win }
+import ./progress { Progress, Record }
 import ./puzzle { Number, Puzzle }
 import ./steering { Letter, Word }
 import ./visit { Visit }
@@ -9,6 +10,16 @@ import ./visit { Visit }
 pub type Notice = refused(Word, Refusal) | hint(Hint)
 
 pub type Direction = next | previous
+
+// Building a garden is slow, so one from an earlier run stays a record until the player goes there.
+type Waiting = visited(Visit) | recorded(Record)
+
+fn Waiting.record(self) -> Record {
+  match self {
+    :visited(visit) => visit.record()
+    :recorded(record) => record
+  }
+}
 
 // `draft` is the word that's being typed.
 pub type App {
@@ -19,7 +30,7 @@ pub type App {
   // How far the flowers have spread along a worm that fills its garden.
   pub readonly flowers: Size = 0,
   // The worms and stars in other gardens, which wait there until the player comes back.
-  put_aside: Map<Number, Visit> = Map(),
+  put_aside: Map<Number, Waiting>,
 }
   // A refusal never outlasts its reason.
   claim if @notice is some(:refused(word, refusal)) { is_reason(refusal, @visit.game, word) }
@@ -28,7 +39,27 @@ pub type App {
   // In a full garden Enter moves on, so there's no draft for it to drop, or notice to hide the win.
   claim if @visit.game.is_won() { @draft.is_empty() and @notice is none }
 
-pub fn App.new(number: Number) -> App { App { number, visit: Visit.new(Puzzle.numbered(number)) } }
+// Starts in garden `number`, with everything in `records` remembered.
+pub fn App.new(number: Number, records: Map<Number, Record> = Map()) -> App {
+  var put_aside = Map<Number, Waiting>()
+  for other, record in records { put_aside[other] = :recorded(record) }
+  visit = take_visit(edit put_aside, number)
+  App { number, visit, put_aside }
+}
+
+fn take_visit(edit put_aside: Map<Number, Waiting>, number: Number) -> Visit {
+  match put_aside.swap_remove(number) else :recorded(Record.blank()) {
+    :visited(visit) => visit
+    :recorded(record) => Visit.new(Puzzle.numbered(number), record)
+  }
+}
+
+pub fn App.progress(self) -> Progress {
+  var records = Map<Number, Record>()
+  for number, waiting in @put_aside { records[number] = waiting.record() }
+  if not @visit.is_blank() { records[@number] = @visit.record() }
+  Progress { garden: @number, records }
+}
 
 fn App.set_draft(edit self, take word: Word) {
   proved require word.is_empty() or not @visit.game.is_won()
@@ -146,7 +177,8 @@ pub fn App.restart(edit self) {
 }
 
 spec fn App.game_in(self, number: Number) -> Game? {
-  if number == @number { @visit.game } else { @put_aside.get(number)?.game }
+  if number == @number { return @visit.game }
+  if @put_aside.get(number) is some(:visited(visit)) { visit.game } else { none }
 }
 
 // Every worm that had grown is still in its garden, as it was.
@@ -168,7 +200,7 @@ pub fn App.move_by(edit self, gardens: Int) {
   if number < 1 { return }
 
   @clear_draft()
-  if not @visit.is_blank() { @put_aside[@number] = @visit }
-  @visit = @put_aside.swap_remove(number) else Visit.new(Puzzle.numbered(number))
+  if not @visit.is_blank() { @put_aside[@number] = :visited(@visit) }
+  @visit = take_visit(edit @put_aside, number)
   @number = number
 }

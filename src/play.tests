@@ -1,9 +1,11 @@
 // Presses keys on the real view and on the model, and compares the screen after each one.
+import json
 import random { Rng }
 import extra/term_ui as ui
 import ./app { App }
 import ./model { Model }
 import ./pictures { model_of }
+import ./progress { Progress }
 import ./puzzle { Number }
 import ./view
 
@@ -121,6 +123,14 @@ fn Match.backspace(edit self) {
   @expect_after(@keyboard.backspace)
 }
 
+// Only what's in the file's text is carried over.
+fn Match.quit_and_start(edit self) {
+  progress = json.decode_saved<Progress>(json.encode(@app.progress()))
+  @app = App.new(progress.garden, progress.records)
+  @model.set_draft("")
+  @expect_after("")
+}
+
 type Action =
   | letter(u8)
   | bank_word(u8)
@@ -135,6 +145,7 @@ type Action =
   | restart
   | page_up
   | page_down
+  | quit_and_start
 
 fn Match.act(edit self, action: Action) {
   match action {
@@ -157,6 +168,7 @@ fn Match.act(edit self, action: Action) {
     }
     :page_up => @go_to(@number - 1, "\x1b[5~")
     :page_down => @go_to(@number + 1, "\x1b[6~")
+    :quit_and_start => @quit_and_start()
   }
 }
 
@@ -178,8 +190,19 @@ test "the screen shows what the model does, after wrong turns and all the way to
   var game = Match.new(number, each(Keyboard.all)), rng = random.new(number)
   game.expect_after("")
   for _ in 0..40 { game.act(some_action(edit rng)) }
+  game.act(:quit_and_start)
   while not game.model.is_full() { game.act(:hint) }
-  for action in [Action.letter(0), :down, :space, :hint, :enter, :page_up, :backspace, :enter] {
+  for action in [
+    Action.letter(0),
+    :down,
+    :space,
+    :hint,
+    :enter,
+    :quit_and_start,
+    :page_up,
+    :backspace,
+    :enter,
+  ] {
     game.act(action)
   }
 

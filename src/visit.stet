@@ -2,29 +2,48 @@
 import ./fewest { fewest_words }
 import ./game { Game, can_be_filled }
 import ./hints { Hint }
+import ./progress { Record, Stars }
 import ./puzzle { Puzzle }
-import ./steering { Word }
-
-pub const max_stars = 3
-
-pub type Stars = Int where 0 <= it <= max_stars
+import ./steering { Word, capitals }
 
 pub type Visit {
   pub readonly game: Game,
   // How few words can fill the garden.
   pub readonly fewest: Size,
   // Whether this try has had a hint. Only `restart` begins another try.
-  pub readonly had_hint: Bool = false,
+  pub readonly had_hint: Bool,
   // The most stars from any one win.
-  pub readonly best: Stars = 0,
+  pub readonly best: Stars,
 }
   // The player is never in a garden that its bank can't fill.
   claim can_be_filled(@game.worm.garden, @game.bank)
 
-pub fn Visit.new(puzzle: Puzzle) -> Visit {
+// Grows the recorded worm again, up to its first word that isn't in the bank or doesn't fit.
+pub fn Visit.new(puzzle: Puzzle, record: Record) -> Visit {
   proved require can_be_filled(puzzle.garden, puzzle.bank)
 
-  Visit { game: puzzle.start(), fewest: fewest_words(puzzle) }
+  var visit = Visit {
+    game: puzzle.start(),
+    fewest: fewest_words(puzzle),
+    had_hint: record.had_hint,
+    best: record.best,
+  }
+
+  for text in record.words {
+    word = puzzle.bank.first_where(word => capitals(word) == text) else break
+    visit.play(word) catch _ { break }
+  }
+
+  visit
+}
+
+pub fn Visit.record(self) -> Record {
+  Record {
+    words: @game.played.map(word => capitals(word)),
+    is_full: @game.is_won(),
+    had_hint: @had_hint,
+    best: @best,
+  }
 }
 
 pub fn Visit.has_spare_words(self) -> Bool { @game.played.size > @fewest }
