@@ -29,6 +29,8 @@ pub type App {
   pub readonly notice: Notice? = none,
   // How far the flowers have spread along a worm that fills its garden.
   pub readonly flowers: Size = 0,
+  // This is false while the save file is behind.
+  pub is_saved: Bool = true,
   // The worms and stars in other gardens, which wait there until the player comes back.
   put_aside: Map<Number, Waiting>,
 }

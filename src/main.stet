@@ -1,21 +1,28 @@
-// wriggle [GARDEN]
+// wriggle [GARDEN] [--save FILE]
 //
 // Runs the puzzle on the terminal until the player quits.
 import cli
 import io
 import screen_io { ScreenIo }
+import settings
+import system
+import tasks
 import terminal
 import extra/term_ui as ui
+import server/mailbox
 import ./app { App }
+import ./progress { Progress }
 import ./puzzle
+import ./save_file { SaveFile }
 import ./view
 
 // Steer a worm around a garden by typing words.
 data Options {
-  garden: puzzle.Number = 1,  // the number of the garden to start in
+  garden: puzzle.Number?,  // the number of the garden to start in, if not where you left off
+  save: cli.File?,         // where to keep your gardens, if not in .wriggle in your home folder
 }
 
-Options is cli.Cli { garden as "GARDEN" }
+Options is cli.Cli { garden as "GARDEN", save as "--save FILE" }
 
 // How long the program has to finish after a signal such as SIGTERM.
 const time_to_stop = 5s
@@ -23,12 +30,30 @@ const time_to_stop = 5s
 // A letter that is typed right after Esc is a letter, and not Alt with that letter.
 const screen_options = ui.Options { uses_mouse: false, uses_alt: false }
 
+// The view runs in a task of its own, so it asks the task that has the file to save.
+shared port Saves = mailbox.Mailbox<Progress, Bool>
+
+fn ask_to_save(take progress: Progress) -> Bool {
+  mailbox.call(Saves, progress) catch _ { false }
+}
+
+fn run_view(edit app: App) -> ui.Ending {
+  app.is_saved = ask_to_save(app.progress())
+  ui.run(edit app, screen_options, (edit draft, edit provider) => with ui.View = edit provider {
+    view.show(edit draft, ask_to_save)
+  })
+}
+
 // Takes over the terminal, runs the view until it ends, and then puts the terminal back.
-fn run_on_screen(edit app: App) -> ui.Ending {
-  (ending, received) = terminal.full_screen(time_to_stop, screen => with ScreenIo = screen.io() {
-    ui.run(edit app, screen_options, (edit draft, edit provider) => with ui.View = edit provider {
-      view.show(edit draft)
-    })
+fn run_on_screen(edit app: App, edit file: SaveFile) -> ui.Ending {
+  (ending, received) = terminal.full_screen(time_to_stop, screen => {
+    with ScreenIo = screen.io(), Saves = mailbox.new() {
+      tasks.cancel_when_with(
+        edit file,
+        () => run_view(edit app),
+        lent => mailbox.serve(Saves, progress => lent.keep(progress)),
+      )
+    }
   })
 
   // If a signal stopped the program, it exits by that signal once main has returned.
@@ -36,15 +61,25 @@ fn run_on_screen(edit app: App) -> ui.Ending {
   ending
 }
 
-fn main() -> u8 {
+fn open_save(named: cli.File?) -> (SaveFile, Progress) {
+  if named is some(file) { return save_file.open(file.path()) }
+  in_home = settings.path("HOME/.wriggle") catch _ { none }
+  if in_home is some(path) { save_file.open(path) } else { (SaveFile.nowhere(), Progress.new()) }
+}
+
+pub fn main() -> u8 {
   options = cli.read<Options>("wriggle") catch e { return cli.report(e) }
-  var app = App.new(options.garden)
-  ending = run_on_screen(edit app) catch e {
+  var (file, progress) = open_save(options.save) catch e {
+    return io.report(1, "wriggle: can't read {e.name} as a save: {system.unquoted_line(e.why)}")
+  }
+
+  var app = App.new(options.garden else progress.garden, progress.records)
+  ending = run_on_screen(edit app, edit file) catch e {
     return io.report(1, "wriggle: can't use the terminal: {e}")
   }
 
-  // Nothing is saved, so this is how the player picks up again.
-  if app.number > 1 {
+  // With no file, garden 1 is where the player would start anyway.
+  if not file.keep(app.progress()) and (app.number > 1 or file.exists()) {
     Console.print("To come back to this garden, run: wriggle {app.number}")
   }
 

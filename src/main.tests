@@ -37,11 +37,12 @@ test "it says so if there's no terminal" {
   expect main() == 1 and Log.lines.any(line => line.contains("can't use the terminal"))
 }
 
-test "it starts in the garden that's asked for, and says how to come back" {
+test "with no home folder, it starts in the garden that's asked for, and says how to come back" {
   run_as_written()
   Env.arguments = ["4"]
   Stdin.after(1s, "\x1b[6~\x11")
   expect main() == 0 and Stdout.out.ends_with("To come back to this garden, run: wriggle 5\n")
+  expect Stdout.out.contains("Not saved")
 }
 
 test "leaving from the first garden says nothing of coming back" {

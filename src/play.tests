@@ -34,7 +34,9 @@ fn Match.new(number: Number, keyboard: Keyboard) -> Match {
 
 fn Match.send(edit self, keys: Str) -> Text {
   @session.send_keys(keys, uses_alt: false)
-  @session.render((edit provider) => with ui.View = edit provider { view.show(edit @app) }).text()
+  @session
+    .render((edit provider) => with ui.View = edit provider { view.show(edit @app, _ => true) })
+    .text()
 }
 
 fn Match.expect_after(edit self, keys: Str) { @expect_screen(@send(keys)) }

@@ -6,6 +6,7 @@ import ./bank_view
 import ./board
 import ./game { Refusal }
 import ./hints { Hint }
+import ./progress { Progress }
 import ./star_view
 import ./status { Status, status_of }
 import ./steering { Word, capitals }
@@ -20,6 +21,9 @@ const rows_around_garden = 7
 
 const flower_beat = 50ms
 
+// A save that failed is tried again this often.
+const save_beat = 1s
+
 const plain = Style {}
 const faint = Style { dim: true }
 const strong = Style { bold: true }
@@ -27,14 +31,22 @@ const red = Style { color: :red }
 const yellow = Style { color: :yellow }
 const green = Style { color: :green, bold: true }
 
-// This runs again after every key or timer, so change the state only inside a handler.
-pub fn show(edit app: App) {
+// This runs again after every key or timer, so change the state only inside a handler. `save`
+// returns whether it succeeded.
+pub fn show(edit app: App, save: fn(take Progress) -> Bool) {
   // Neither drawing nor the passing of time changes the worm.
   claim if handle_key never called { app.visit.game == old app.visit.game }
 
-  ui.intercept_keys(event => handle_key(edit app, event))
+  // A key is saved before it's drawn, so a hint can't be seen and then forgotten.
+  ui.intercept_keys(event => {
+    is_handled = handle_key(edit app, event)
+    app.is_saved = save(app.progress())
+    is_handled
+  })
+
+  if not app.is_saved and ui.every("save", save_beat) { app.is_saved = save(app.progress()) }
   if app.is_flowering() and ui.every("flowers", flower_beat) { app.add_flower() }
-  ui.canvas((edit screen) => put_centered(edit screen, page(app)))
+  ui.canvas((edit screen) => put_centered(edit screen, page(app), app.is_saved))
 }
 
 // Returns false for a key that the game has no use for, such as Ctrl-C.
@@ -86,14 +98,18 @@ fn handle_key(edit app: App, event: Event) -> Bool {
   true
 }
 
-fn put_centered(edit screen: Frame, page: Frame) {
+fn put_centered(edit screen: Frame, page: Frame, is_saved: Bool) {
+  warning = if is_saved { "" } else { "Not saved" }
   if screen.columns < page.columns or screen.rows < page.rows {
     screen.put(0, 0, "This garden needs a bigger window:", plain)
     screen.put(0, 1, "{page.columns} columns by {page.rows} rows.", plain)
+    screen.put(0, 2, warning, red)
     return
   }
 
-  screen.put_frame((screen.columns - page.columns) / 2, (screen.rows - page.rows) / 2, page)
+  (left, top) = ((screen.columns - page.columns) / 2, (screen.rows - page.rows) / 2)
+  screen.put_frame(left, top, page)
+  screen.put(left + page.columns - warning.size, top, warning, red)
 }
 
 fn page(app: App) -> Frame {

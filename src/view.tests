@@ -1,7 +1,7 @@
 // A Session runs the view with no terminal. Garden 1 is filled by WHEEL, CURLY and NEAT.
 import ./puzzle { Number, Puzzle }
 
-type Player { app: App, session: ui.Session }
+type Player { app: App, session: ui.Session, can_save: Bool = true }
 
 fn Player.new(number: Number, size: (Int, Int) = (80, 24)) -> Player {
   Player { app: App.new(number), session: ui.Session.new(size) }
@@ -10,7 +10,9 @@ fn Player.new(number: Number, size: (Int, Int) = (80, 24)) -> Player {
 // Returns the text on the screen after these keys are typed.
 fn Player.press(edit self, keys: Str) -> Text {
   @session.send_keys(keys, uses_alt: false)
-  @session.render((edit provider) => with ui.View = edit provider { show(edit @app) }).text()
+  @session
+    .render((edit provider) => with ui.View = edit provider { show(edit @app, _ => @can_save) })
+    .text()
 }
 
 fn screen_after(keys: Str, number: Number = 1) -> Text {
@@ -203,6 +205,18 @@ test "stars from different wins don't add up" {
   both = player.press("\x12?{twelve_words}")
   expect both.contains("★☆☆ You won 1 star: this try had a hint, and 11 words can do it.")
   expect both.contains("Best ★★☆")
+}
+
+test "Not saved is shown beside the longest title and in a small window, until a save works" {
+  var player = Player.new(Int.max_value(), each((80, 24), (40, 5)))
+  expect not player.press("").contains("Not saved")
+  player.can_save = false
+  shown = player.press("a")
+  expect shown.contains("squares left Not saved") or shown.contains("rows.\nNot saved")
+
+  player.can_save = true
+  player.session.advance(save_beat)
+  expect not player.press("").contains("Not saved")
 }
 
 test "flowers come up after a win, and go when a word is taken back" {

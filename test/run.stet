@@ -46,6 +46,7 @@ fn main() {
     output: :terminal,
     rows: 24,
     columns: 80,
+    settings: [exec.EnvVar { name: "HOME", value: "." }],  // so that it saves in this folder
     input_permit: exec.any_input(),
   }
 

@@ -1,0 +1,231 @@
+// These tests run copies of the real main on a simulated machine, which has a disk.
+import unix
+import extra/tui
+import server/scenarios {
+  HostProcess, becomes_true, main_host, read_file, run_command, start_command, write_file,
+}
+import ./main
+
+const home = "/home/me"
+const save = "/home/me/.wriggle"
+
+fn at_home(scene: fn()) {
+  scenarios.run(
+    main.main,
+    autostart: false,
+    settings: ["HOME={home}"],
+    files: [("/home/me/notes", "")],
+    scene,
+  )
+}
+
+fn screen(game: HostProcess) -> Text {
+  var pane = tui.Pane.new(80, 24, 0)
+  _ = pane.push(game.terminal_output().bytes)
+  pane.frame(0).text()
+}
+
+// Types the keys, and returns the screen once it has the expected text.
+fn press(game: HostProcess, keys: Str, expected: Str) -> Text {
+  game.type_text(keys)
+  _ = becomes_true(3s, () => screen(game).contains(expected))
+  expect screen(game).contains(expected)
+  screen(game)
+}
+
+fn start(arguments: Str = "") -> HostProcess {
+  game = start_command(arguments, has_terminal: true)
+  _ = press(game, "", "Word bank")
+  game
+}
+
+// Returns whether it printed the command to come back.
+fn quit(game: HostProcess) -> Bool {
+  game.type_text("\x11")
+  expect game.wait_for_exit(3s) == 0
+  game.terminal_output().contains("To come back")
+}
+
+test "a worm comes back after quitting, and what was typed doesn't" with scenarios {
+  at_home(() => {
+    first = start()
+    expect not press(first, "wheel cu", "> CU_").contains("Not saved")
+    expect not quit(first) and read_file(save) is not none
+
+    second = start()
+    expect screen(second)
+      .contains(each("Garden 1   9 squares left", "1 word used, fewest 3", "> _"))
+    _ = press(second, "curly neat ", "You won 3 stars!")
+  })
+}
+
+test "a hint is remembered with no worm, however the program ends" with scenarios {
+  at_home(() => {
+    first = start()
+    _ = press(first, "?wheel \x7f\x1b[6~", "Garden 2")
+    _ = press(first, "\x1b[5~", "Garden 1")
+    if each(none, unix.SignalKind.kill, :hup) is some(signal) {
+      first.signal(signal)
+    } else {
+      _ = quit(first)
+    }
+
+    expect first.wait_for_exit(3s) is not none
+    _ = press(start(), "wheel curly neat ", "You won 2 stars: this try had a hint.")
+  })
+}
+
+test "a number starts in that garden, which is then where I left off" with scenarios {
+  at_home(() => {
+    first = start()
+    _ = press(first, "wheel ", "9 squares left")
+    expect not quit(first) and not quit(start("2"))
+
+    last = start()
+    expect screen(last).contains("Garden 2")
+    _ = press(last, "\x1b[5~", "Garden 1   9 squares left")
+  })
+}
+
+test "--save keeps its own file" with scenarios {
+  at_home(() => {
+    expect not quit(start("2 --save other"))
+    expect read_file(save) is none
+    expect screen(start("--save other")).contains("Garden 2")
+  })
+}
+
+test "a file that isn't a save is named, and left as it was" with scenarios {
+  at_home(() => {
+    contents = each(
+      "hello",
+      "",
+      `{}`,
+      `{"garden":1,"records":[[1,{"words":["WHE`,
+      `{"garden":0,"records":[]}`,
+      `{"garden":1,"records":[[1,{"words":[],"is_full":false,"had_hint":false,"best":4}]]}`,
+      `{"garden":1,"records":[],"from\na later version":1}`,
+    )
+
+    write_file(save, contents)
+    ended = run_command("", has_terminal: true)
+    expect ended.exit_code == 1 and read_file(save) == contents
+    expect ended.stderr.lines().size == 1 and ended.stderr.contains(save)
+  })
+}
+
+test "a folder isn't a save" with scenarios {
+  at_home(() => {
+    ended = run_command("--save {home}", has_terminal: true)
+    expect ended.exit_code == 1 and ended.stderr.contains(home)
+  })
+}
+
+test "play goes on if the file can't be written" with scenarios {
+  at_home(() => {
+    main_host().edit_disk(disk => disk.denied = ["/home/me"])
+    game = start("--save {each("/home/me/save", "/nowhere/save")}")
+    expect screen(game).contains("Not saved")
+    expect press(game, "wheel curly neat ", "You won 3 stars!").contains("Not saved")
+    _ = press(game, "\r", "Garden 2")
+    expect quit(game) and game.terminal_output().contains("run: wriggle 2")
+  })
+}
+
+test "saving starts again by itself once the disk has room" with scenarios {
+  at_home(() => {
+    game = start()
+    main_host().edit_disk(disk => disk.free_bytes = 0)
+    _ = press(game, "wheel ", "Not saved")
+    main_host().edit_disk(disk => disk.free_bytes = 1_000_000)
+    expect becomes_true(3s, () => not screen(game).contains("Not saved"))
+    game.signal(:kill)
+    expect screen(start()).contains("9 squares left")
+  })
+}
+
+test "leaving garden 1 unsaved says how to come back, if the file has another place"
+    with scenarios {
+  at_home(() => {
+    game = start("2")
+    main_host().edit_disk(disk => disk.free_bytes = 0)
+    _ = press(game, "\x1b[5~", "Not saved")
+    expect quit(game) and game.terminal_output().contains("run: wriggle 1")
+  })
+}
+
+test "a file that someone else writes meanwhile is left alone" with scenarios {
+  at_home(() => {
+    game = start()
+    write_file(save, "hello")
+    _ = press(game, "wheel ", "Not saved")
+    expect quit(game) and read_file(save) == "hello"
+  })
+}
+
+test "a second copy reads the file, and never saves" with scenarios {
+  at_home(() => {
+    first = start()
+    _ = press(first, "wheel curly neat ", "You won 3 stars!")
+
+    second = start(each("2", "2 --save /home/me/../me/.wriggle"))
+    expect screen(second).contains("Not saved")
+    _ = press(second, "beet \x1b[5~", "Best ★★★")
+    expect not press(first, "\x7f", "> NEAT_").contains("Not saved")
+    expect not quit(first)
+    scenarios.wait(5s)
+    expect press(second, "\x1b[6~", "Garden 2").contains("Not saved") and quit(second)
+
+    last = start()
+    expect screen(last).contains("Best ★★★   2 words used")
+    expect not press(last, "\x1b[6~", "0 words used").contains("Not saved")
+  })
+}
+
+test "a second copy doesn't save even if the first has done nothing, and has quit" with scenarios {
+  at_home(() => {
+    (first, second) = (start(), start())
+    expect not quit(first)
+    before = read_file(save)
+    _ = press(second, "wheel ", "9 squares left")
+    expect quit(second) and read_file(save) == before
+  })
+}
+
+test "a copy that starts while the first is busy saving is still the second" with scenarios {
+  at_home(() => {
+    first = start()
+    scenarios.set_disk_fault(:slow(10ms))
+    first.type_text("wheel \x12".repeat(10) + "jar ")
+    scenarios.wait(Duration.from_ms(each(0..30) * 3))
+    expect screen(start()).contains("Not saved")
+    expect not press(first, "neat ", "No word fits").contains("Not saved")
+  })
+}
+
+test "of two copies that start together, just one saves" with scenarios {
+  at_home(() => {
+    if each(true, false) { _ = quit(start()) }
+    copies = ["1", each("1", "2")].map(number => start_command(number, has_terminal: true))
+    for game in copies { _ = press(game, "?", "Hint: try") }
+    scenarios.wait(3s)
+    expect copies.count(game => screen(game).contains("Not saved")) == 1
+  })
+}
+
+test "a kill or a power cut in the middle of play loses no more than the last key" with scenarios {
+  at_home(() => {
+    game = start()
+    _ = press(game, "wheel curly neat", "That fits.")
+    scenarios.set_disk_fault(:slow(10ms), optional: true)
+    game.type_text(" ")
+    scenarios.wait(Duration.from_ms(each(0..12) * 5))
+    was_shown = screen(game).contains("You won")
+    if each(true, false) { game.signal(:kill) } else { scenarios.power_loss() }
+
+    shown = screen(start())
+    expect shown.contains("Best ★★★   3 words")
+      or (not was_shown and shown.contains("Best ☆☆☆   2 words"))
+    expect not shown.contains("Not saved")
+  })
+}
