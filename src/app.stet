@@ -1,6 +1,7 @@
 // The state of the interface, and what the player can do to it.
 import ./game { Game, Refusal, is_playable, is_reason }
 import ./hints { Hint, leads_to_a_win }
+import ./map
 import ./progress { Progress, Record }
 import ./puzzle { Number, Puzzle }
 import ./steering { Letter, Word }
@@ -29,6 +30,8 @@ pub type App {
   pub readonly notice: Notice? = none,
   // How far the flowers have spread along a worm that fills its garden.
   pub readonly flowers: Size = 0,
+  // The garden that's selected on the map, while that's open.
+  pub readonly selected: Number? = none,
   // This is false while the save file is behind.
   pub is_saved: Bool = true,
   // The worms and stars in other gardens, which wait there until the player comes back.
@@ -199,10 +202,26 @@ pub fn App.move_by(edit self, gardens: Int) {
   claim keeps_worms(old self, self)
 
   number = @number.checked_add(gardens) else return
-  if number < 1 { return }
+  if number >= 1 { @go_to(number) }
+}
+
+fn App.go_to(edit self, number: Number) {
+  if number == @number { return }
 
   @clear_draft()
   if not @visit.is_blank() { @put_aside[@number] = :visited(@visit) }
   @visit = take_visit(edit @put_aside, number)
   @number = number
+}
+
+pub fn App.open_map(edit self) { @selected = @number }
+
+pub fn App.close_map(edit self) { @selected = none }
+
+pub fn App.move_selection(edit self, move: map.Move) {
+  if @selected is some(number) { @selected = map.moved(number, move) }
+}
+
+pub fn App.go_to_selected(edit self) {
+  if @selected.take() is some(number) { @go_to(number) }
 }

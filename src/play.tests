@@ -125,6 +125,30 @@ fn Match.backspace(edit self) {
   @expect_after(@keyboard.backspace)
 }
 
+// Goes up to garden 1 and then down, past keys that would change a worm, and leaves by Enter or
+// Esc.
+fn Match.use_map(edit self, steps_down: Size, is_going: Bool) {
+  moves = @keyboard.up.repeat(Size(@number)) + @keyboard.down.repeat(steps_down)
+  shown = @send("\x07{moves}{@keyboard.backspace}\x12a? ").words().list().join(" ")
+
+  var models = copy @others
+  models[@number] = @model
+  total = models.values().sum(model => model.best())
+  expect shown.contains("Total: {total.with_noun("star", "stars")} ")
+  expect shown.count(">") == 1 and shown.contains("> {1 + steps_down} ")
+  for number in 1..=20 {
+    stars = model.star_marks(models.get(number)?.best() else 0)
+    is_waiting =
+      models.get(number) is some(other) and not other.played.is_empty() and not other.is_full()
+    expect shown.contains(" {number} {stars} ")
+    expect shown.contains(" {number} {stars} worm waits") == is_waiting
+  }
+
+  if not is_going { return @expect_after("\x1b") }
+  if 1 + steps_down == @number { return @expect_after(@keyboard.enter) }
+  @go_to(1 + steps_down, @keyboard.enter)
+}
+
 // Only what's in the file's text is carried over.
 fn Match.quit_and_start(edit self) {
   progress = json.decode_saved<Progress>(json.encode(@app.progress()))
@@ -148,6 +172,7 @@ type Action =
   | page_up
   | page_down
   | quit_and_start
+  | map(steps_down: u8, is_going: Bool)
 
 fn Match.act(edit self, action: Action) {
   match action {
@@ -171,6 +196,7 @@ fn Match.act(edit self, action: Action) {
     :page_up => @go_to(@number - 1, "\x1b[5~")
     :page_down => @go_to(@number + 1, "\x1b[6~")
     :quit_and_start => @quit_and_start()
+    :map(steps_down, is_going) => @use_map(steps_down % 3, is_going)
   }
 }
 
@@ -192,6 +218,7 @@ test "the screen shows what the model does, after wrong turns and all the way to
   var game = Match.new(number, each(Keyboard.all)), rng = random.new(number)
   game.expect_after("")
   for _ in 0..40 { game.act(some_action(edit rng)) }
+  game.act(:map(0, false))
   game.act(:quit_and_start)
   while not game.model.is_full() { game.act(:hint) }
   for action in [
@@ -209,6 +236,7 @@ test "the screen shows what the model does, after wrong turns and all the way to
   }
 
   expect game.model.is_full() and game.number == number
+  game.act(:map(1, true))
 }
 
 fn some_action(edit rng: Rng) -> Action {

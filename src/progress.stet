@@ -17,6 +17,10 @@ pub data Record { words: List<Text>, is_full: Bool, had_hint: Bool, best: Stars 
 
 pub fn Progress.new() -> Progress { Progress { garden: 1, records: Map() } }
 
+pub fn Progress.total_stars(self) -> Int { @records.values().sum(record => record.best) }
+
 pub fn Record.blank() -> Record {
   Record { words: [], is_full: false, had_hint: false, best: 0 }
 }
+
+pub fn Record.has_unfinished_worm(self) -> Bool { not @words.is_empty() and not @is_full }

@@ -87,6 +87,16 @@ test "a number starts in that garden, which is then where I left off" with scena
   })
 }
 
+test "a kill after a trip through the map loses no worm" with scenarios {
+  at_home(() => {
+    first = start()
+    _ = press(first, "wheel curly neat \rbeet quail ic\x07", "worm waits")
+    _ = press(first, "\x1b[A\r", "Garden 1   0 squares left")
+    first.signal(:kill)
+    expect screen(start(each("2", "2 --save {save}"))).contains("Garden 2   8 squares left")
+  })
+}
+
 test "--save keeps its own file" with scenarios {
   at_home(() => {
     expect not quit(start("2 --save other"))
@@ -170,7 +180,8 @@ test "a second copy reads the file, and never saves" with scenarios {
 
     second = start(each("2", "2 --save /home/me/../me/.wriggle"))
     expect screen(second).contains("Not saved")
-    _ = press(second, "beet \x1b[5~", "Best ★★★")
+    expect press(second, "\x07", "1 ★★★").contains("Not saved")
+    _ = press(second, "\rbeet \x1b[5~", "Best ★★★")
     expect not press(first, "\x7f", "> NEAT_").contains("Not saved")
     expect not quit(first)
     scenarios.wait(5s)

@@ -6,6 +6,7 @@ import ./bank_view
 import ./board
 import ./game { Refusal }
 import ./hints { Hint }
+import ./map_view
 import ./progress { Progress }
 import ./star_view
 import ./status { Status, status_of }
@@ -46,11 +47,36 @@ pub fn show(edit app: App, save: fn(take Progress) -> Bool) {
 
   if not app.is_saved and ui.every("save", save_beat) { app.is_saved = save(app.progress()) }
   if app.is_flowering() and ui.every("flowers", flower_beat) { app.add_flower() }
-  ui.canvas((edit screen) => put_centered(edit screen, page(app), app.is_saved))
+  ui.canvas((edit screen) => draw(edit screen, app))
 }
 
 // Returns false for a key that the game has no use for, such as Ctrl-C.
 fn handle_key(edit app: App, event: Event) -> Bool {
+  if app.selected is none {
+    handle_garden_key(edit app, event)
+  } else {
+    handle_map_key(edit app, event)
+  }
+}
+
+fn handle_map_key(edit app: App, event: Event) -> Bool {
+  match event {
+    :key(:char('q'), :ctrl) => ui.quit()
+    :key(:enter, _) | :key(:char('j'), :ctrl) => app.go_to_selected()
+    :key(:escape, _) => app.close_map()
+    :key(:up, _) => app.move_selection(:up)
+    :key(:down, _) => app.move_selection(:down)
+    :key(:left, _) => app.move_selection(:left)
+    :key(:right, _) => app.move_selection(:right)
+    :key(:page_up, _) => app.move_selection(:previous_page)
+    :key(:page_down, _) => app.move_selection(:next_page)
+    else => return false
+  }
+
+  true
+}
+
+fn handle_garden_key(edit app: App, event: Event) -> Bool {
   spec is_enter = event is :key(:enter, _) | :key(:char('j'), :ctrl)
   spec is_play_key = is_enter or event is :key(:char(' '), _)
   spec is_erase_key = event is :key(:backspace, _) | :key(:char('h'), :ctrl)
@@ -79,6 +105,7 @@ fn handle_key(edit app: App, event: Event) -> Bool {
   match event {
     :key(:char('q'), :ctrl) => ui.quit()
     :key(:char('r'), :ctrl) => app.restart()
+    :key(:char('g'), :ctrl) => app.open_map()
     :key(:enter, _) | :key(:char('j'), :ctrl) if app.visit.game.is_won() => app.move_by(1)
     :key(:page_down, _) => app.move_by(1)
     :key(:page_up, _) => app.move_by(-1)
@@ -98,10 +125,23 @@ fn handle_key(edit app: App, event: Event) -> Bool {
   true
 }
 
-fn put_centered(edit screen: Frame, page: Frame, is_saved: Bool) {
+fn draw(edit screen: Frame, app: App) {
+  if app.selected is some(selected) {
+    put_centered(
+      edit screen,
+      "The map",
+      map_view.draw(app.progress(), selected, page_columns),
+      app.is_saved,
+    )
+  } else {
+    put_centered(edit screen, "This garden", page(app), app.is_saved)
+  }
+}
+
+fn put_centered(edit screen: Frame, name: Str, page: Frame, is_saved: Bool) {
   warning = if is_saved { "" } else { "Not saved" }
   if screen.columns < page.columns or screen.rows < page.rows {
-    screen.put(0, 0, "This garden needs a bigger window:", plain)
+    screen.put(0, 0, "{name} needs a bigger window:", plain)
     screen.put(0, 1, "{page.columns} columns by {page.rows} rows.", plain)
     screen.put(0, 2, warning, red)
     return
@@ -138,7 +178,12 @@ fn page(app: App) -> Frame {
     "Enter play   Backspace erase or take back   Esc clear   ↑ ↓ try words",
     faint,
   )
-  frame.put(1, below + 4, "? hint   PgUp PgDn change garden   Ctrl-R restart   Ctrl-Q quit", faint)
+  frame.put(
+    1,
+    below + 4,
+    "? hint   PgUp PgDn garden   Ctrl-G map   Ctrl-R restart   Ctrl-Q quit",
+    faint,
+  )
   frame
 }
 

@@ -231,6 +231,72 @@ test "flowers come up after a win, and go when a word is taken back" {
   expect player.press("\x7f") == screen_after("wheel curly neat").replace("☆☆☆", "★★★")
 }
 
+const left = "\x1b[D"
+const right = "\x1b[C"
+const open_map = "\x07"
+
+test "the map shows stars and waiting worms, and only Enter and Esc leave it" {
+  var player = Player.new(1)
+  garden = player.press("wheel curly neat \rbeet quail ic")
+  expect garden.contains(each("8 squares left", "> IC_"))
+
+  shown = player.press(open_map)
+  expect shown.contains(">  2 ☆☆☆ worm waits") and shown.contains("   1 ★★★  ")
+  expect shown.contains("Total: 3 stars") and shown.count("worm waits") == 1
+  for number in 3..=20 { expect shown.contains(" {number} ☆☆☆") }
+  expect player.press("\x7f\x08\x12abc? \t{open_map}") == shown
+  expect player.press(each("\x1b", "\r", "{page_down}{down}\x1b")) == garden
+  expect player.press("{open_map}{up}\r").contains("Garden 1   0 squares left")
+  expect player.press(open_map).contains("   2 ☆☆☆ worm waits")
+}
+
+test "the map's keys select a garden, and none before the first" {
+  (keys, selected) = each(
+    (down, 6),
+    (up, 4),
+    (right, 15),
+    (right + left, 5),
+    (right + right, 25),
+    (page_down, 25),
+    (page_down + page_up, 5),
+    (left, 1),
+    (page_up, 1),
+    (up.repeat(9), 1),
+  )
+
+  expect screen_after(open_map + keys, 5).contains("> {"{selected}".pad_start(2)} ☆☆☆")
+  expect screen_after("{open_map}{keys}{each("\r", "\n")}", 5) == screen_after("", selected)
+}
+
+test "the highest gardens fit the map, and no key selects one after the last" {
+  last = Int.max_value()
+  waiting = progress.Record { words: ["POD"], is_full: false, had_hint: false, best: 3 }
+  var records = Map<Number, progress.Record>()
+  for back in [0, 7, 17] { records[last - back] = waiting }
+  var player = Player { app: App.new(1, records), session: ui.Session.new((80, 24)) }
+  player.app.move_by(last - 1)
+
+  shown = player.press(open_map)
+  expect shown.contains("> {last} ★★★") and shown.count(" ☆☆☆") == 6
+  expect player.press(down + right + page_down) == shown
+  before = player.press(page_up)
+  expect before.contains("{last - 7} ★★★ worm waits")
+    and before.contains("{last - 17} ★★★ worm waits")
+  expect player.press(right + page_down) == shown
+}
+
+test "the map says Not saved too" {
+  var player = Player.new(1)
+  player.can_save = false
+  expect player.press(open_map).contains(each("Map of the gardens", "Not saved"))
+}
+
+test "Ctrl-Q quits from the map" {
+  var player = Player.new(1)
+  _ = player.press("{open_map}\x11")
+  expect player.session.has_quit()
+}
+
 table Press | keys: Str {
   next_word | down
   last_word | up
