@@ -1,8 +1,37 @@
 // Finds how few words can fill a garden. That may be fewer than its known solution has.
-import ./game { Game }
-import ./puzzle { Puzzle }
+import ./game { Game, is_on_the_way, is_playable, is_solution }
+import ./garden { Garden }
+import ./puzzle { Puzzle, is_solved }
+import ./steering { Segment, Word }
+import ./worm
+
+pub spec fn can_be_filled_in(garden: Garden, bank: [Word], count: Int) -> Bool {
+  any words: List<Word> {
+    any body: List<Segment> {
+      words.size == count and is_solution(garden, bank, words, body)
+    }
+  }
+}
+
+// No solution that begins with `played` has fewer than `count` words.
+pub spec fn takes_at_least(garden: Garden, bank: [Word], played: [Word], count: Int) -> Bool {
+  every words: List<Word> {
+    every body: List<Segment> {
+      if played.is_prefix_of(words) and is_solution(garden, bank, words, body) {
+        words.size >= count
+      }
+    }
+  }
+}
+
+pub spec fn is_fewest(garden: Garden, bank: [Word], count: Int) -> Bool {
+  can_be_filled_in(garden, bank, count) and takes_at_least(garden, bank, [], count)
+}
 
 pub fn fewest_words(puzzle: Puzzle) -> Size {
+  proved require is_solved(puzzle)
+  claim is_fewest(puzzle.garden, puzzle.bank, result)
+
   var game = puzzle.start()
   shortest_win(edit game, puzzle.solution.size)
 }
@@ -10,11 +39,37 @@ pub fn fewest_words(puzzle: Puzzle) -> Size {
 // Returns the number of words in the shortest win that goes on from this game, or `to_beat` if
 // there's none shorter than that. It leaves the game as it was.
 fn shortest_win(edit game: Game, to_beat: Size) -> Size {
+  spec garden = old game.worm.garden
+  spec bank = old game.bank
+  spec played = old game.played
+  claim game == old game and result <= to_beat
+  claim result == to_beat or can_be_filled_in(garden, bank, result)
+  claim takes_at_least(garden, bank, played, result)
+
   if game.is_won() { return min(game.played.size, to_beat) }
+
+  prove every words: List<Word> {
+    every body: List<Segment> {
+      if played.is_prefix_of(words) and is_solution(garden, bank, words, body) {
+        worm.is_filling(game.worm, body)
+          and played.size < words.size
+          and is_playable(game, words[played.size])
+      }
+    }
+  } by {
+    is_on_the_way(game, words, body)
+  }
+
   if game.played.size + 1 >= to_beat or game.worm.has_walled_off_a_square() { return to_beat }
 
   var shortest = to_beat
-  for word in copy game.bank {
+  for at, word in copy game.bank {
+    invariant game == old game and shortest <= to_beat
+    invariant shortest == to_beat or can_be_filled_in(garden, bank, shortest)
+    invariant every tried in bank[..at] {
+      if is_playable(old game, tried) { takes_at_least(garden, bank, played + [tried], shortest) }
+    }
+
     game.play(word) catch _ { continue }
     shortest = shortest_win(edit game, shortest)
     _ = game.take_back()

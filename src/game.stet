@@ -1,6 +1,6 @@
 // One attempt at a garden: the bank, the words played so far, and the worm that they made.
 import ./garden { Garden }
-import ./steering { Letter, Segment, Word, is_steered, trail }
+import ./steering { Letter, Segment, Word, is_steered, letters_fix_the_line, trail }
 import ./worm { Bump, Worm, is_clear, is_full }
 
 pub type Game {
@@ -96,4 +96,39 @@ pub fn Game.is_won(self) -> Bool {
   claim result == is_full(@worm.garden, @worm.body)
 
   @worm.fills_garden()
+}
+
+proof fn joined_grows(words: [Word], count: Int) {
+  require 0 <= count <= words.size
+  claim joined(words[..count]).is_prefix_of(joined(words))
+
+  if count < words.size { joined_grows(words[..words.size - 1], count) }
+}
+
+// The words are some that could be played in this game from its start, and they'd make this body.
+pub spec fn is_play(game: Game, words: [Word], body: [Segment]) -> Bool {
+  (every word in words { game.bank.has(word) })
+    and body.map(segment => segment.letter) == joined(words)
+    and is_steered(body, game.worm.garden.burrow)
+    and is_clear(game.worm.garden, body)
+}
+
+// A game that has begun with some words is on its way to their worm, and can play the next one.
+pub proof fn is_on_the_way(game: Game, words: [Word], body: [Segment]) {
+  require is_play(game, words, body), game.played.is_prefix_of(words)
+  claim game.worm.body.is_prefix_of(body)
+  claim if game.played.size == words.size { game.worm.body == body }
+  claim if game.played.size < words.size { is_playable(game, words[game.played.size]) }
+
+  (count, burrow) = (game.played.size, game.worm.garden.burrow)
+  joined_grows(words, count)
+  prove words[..count] == game.played
+  letters_fix_the_line(game.worm.body, body, burrow, game.worm.body.size)
+  if count < words.size {
+    longer = game.worm.body + trail(game.worm.head(), words[count])
+    joined_grows(words, count + 1)
+    prove joined(words[..count + 1]) == joined(game.played) + words[count]
+    prove is_steered(longer, burrow)
+    letters_fix_the_line(longer, body, burrow, longer.size)
+  }
 }

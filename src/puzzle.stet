@@ -3,12 +3,18 @@ import random { Rng }
 import ./game { Game, can_be_filled, is_solution }
 import ./garden { Garden, Ground, faces_inward, has_same_outline }
 import ./plot { Plot, Route }
-import ./steering { Word }
+import ./steering { Segment, Word }
 import ./worm { Worm, is_clear, is_full }
 
 pub type Number = Int where it >= 1
 
 pub data Puzzle { garden: Garden, bank: List<Word>, solution: List<Word> }
+
+pub spec fn is_solved(puzzle: Puzzle) -> Bool {
+  any body: List<Segment> {
+    is_solution(puzzle.garden, puzzle.bank, puzzle.solution, body)
+  }
+}
 
 // A stage lasts from its first garden until the next stage begins. The last one never ends.
 table Stage | first: Number | columns: plot.Side | rows: plot.Side | stones: Size | max_words: Size
@@ -29,7 +35,7 @@ fn stage_for(number: Number) -> Stage {
 // The same number always gives the same puzzle.
 pub fn Puzzle.numbered(number: Number) -> Puzzle {
   claim result.is_solved_by_its_solution()
-  claim can_be_filled(result.garden, result.bank)
+  claim is_solved(result) and can_be_filled(result.garden, result.bank)
   claim faces_inward(result.garden)
 
   var rng = random.new(number)

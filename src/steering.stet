@@ -119,3 +119,12 @@ pub fn trail(start: Pose, word: [Letter]) -> List<Segment> {
 
   segments
 }
+
+// Two lines from the same start are the same for as long as their letters are.
+pub proof fn letters_fix_the_line(a: [Segment], b: [Segment], start: Pose, count: Int) {
+  require is_steered(a, start), is_steered(b, start), 0 <= count <= a.size, count <= b.size
+  require every i in 0..count { a[i].letter == b[i].letter }
+  claim every i in 0..count { a[i] == b[i] }
+
+  if count > 0 { letters_fix_the_line(a, b, start, count - 1) }
+}

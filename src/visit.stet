@@ -1,9 +1,9 @@
 // How the player is doing in one garden.
-import ./fewest { fewest_words }
+import ./fewest { fewest_words, is_fewest }
 import ./game { Game, can_be_filled }
 import ./hints { Hint }
 import ./progress { Record, Stars }
-import ./puzzle { Puzzle }
+import ./puzzle { Puzzle, is_solved }
 import ./steering { Word, capitals }
 
 pub type Visit {
@@ -17,10 +17,11 @@ pub type Visit {
 }
   // The player is never in a garden that its bank can't fill.
   claim can_be_filled(@game.worm.garden, @game.bank)
+  claim is_fewest(@game.worm.garden, @game.bank, @fewest)
 
 // Grows the recorded worm again, up to its first word that isn't in the bank or doesn't fit.
 pub fn Visit.new(puzzle: Puzzle, record: Record) -> Visit {
-  proved require can_be_filled(puzzle.garden, puzzle.bank)
+  proved require is_solved(puzzle)
 
   var visit = Visit {
     game: puzzle.start(),

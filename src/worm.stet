@@ -139,14 +139,87 @@ pub fn Worm.squares_left(self) -> Int {
   open_squares - @body.size - 1  // The tail covers the burrow.
 }
 
-// If so, no words can fill the garden from here.
-pub fn Worm.has_walled_off_a_square(self) -> Bool { @reach().size - 1 < @squares_left() }
+// A longer worm that begins with this one, keeps every rule and fills the garden.
+pub spec fn is_filling(worm: Worm, body: [Segment]) -> Bool {
+  worm.body.is_prefix_of(body)
+    and is_steered(body, worm.garden.burrow)
+    and is_clear(worm.garden, body)
+    and is_full(worm.garden, body)
+}
+
+pub fn Worm.has_walled_off_a_square(self) -> Bool {
+  claim if result {
+    every body: List<Segment> { not is_filling(self, body) }
+  }
+
+  reached = @reach()
+  for row, grounds in @garden.rows {
+    for column, ground in grounds {
+      spot = Spot { column, row }
+      if ground is not :stone and not reached.has(spot) and not @covers(spot) {
+        prove every body: List<Segment> {
+          if is_filling(self, body) { not is_covered(@garden, body, spot) }
+        } by {
+          stays_within(self, reached, body, body.size)
+        }
+
+        return true
+      }
+    }
+  }
+
+  false
+}
+
+spec fn is_exit(worm: Worm, from: Spot, to: Spot) -> Bool {
+  (to.column - from.column).abs() + (to.row - from.row).abs() == 1
+    and worm.garden.ground_at(to) is some(:soil | :fixed(_))
+    and not is_covered(worm.garden, worm.body, to)
+}
+
+// No free square is next to these without being one of them.
+spec fn is_enclosed(worm: Worm, spots: [Spot]) -> Bool {
+  every from in spots {
+    every to: Spot {
+      if is_exit(worm, from, to) { spots.has(to) }
+    }
+  }
+}
+
+proof fn stays_within(worm: Worm, spots: [Spot], body: [Segment], count: Int) {
+  require is_filling(worm, body), is_enclosed(worm, spots), spots.has(worm.head().spot)
+  require worm.body.size <= count <= body.size
+  claim every i in worm.body.size..count { spots.has(body[i].pose.spot) }
+
+  if count > worm.body.size {
+    stays_within(worm, spots, body, count - 1)
+    from = if count == 1 { worm.garden.burrow } else { body[count - 2].pose }
+    prove spots.has(from.spot)
+    prove is_exit(worm, from.spot, body[count - 1].pose.spot)
+  }
+}
 
 // Returns the head's square, and every square left to fill that isn't walled off from it.
 pub fn Worm.reach(self) -> List<Spot> {
+  claim result.has(@head().spot) and is_enclosed(self, result)
+
   var reached: List<Spot> = [@head().spot], done = 0
   while done < reached.size {
-    for spot in @exits_from(reached[done]) { reached.push_unique(spot) }
+    invariant reached.has(@head().spot) and 0 <= done <= reached.size
+    invariant every i in 0..done {
+      every to: Spot {
+        if is_exit(self, reached[i], to) { reached.has(to) }
+      }
+    }
+
+    spec before = reached
+    exits = @exits_from(reached[done])
+    for at, spot in exits {
+      invariant before.is_prefix_of(reached) and every seen in exits[..at] { reached.has(seen) }
+
+      reached.push_unique(spot)
+    }
+
     done += 1
   }
 
@@ -154,6 +227,10 @@ pub fn Worm.reach(self) -> List<Spot> {
 }
 
 pub fn Worm.exits_from(self, spot: Spot) -> List<Spot> {
+  claim every to: Spot {
+    if is_exit(self, spot, to) { result.has(to) }
+  }
+
   spot.neighbors()
     .filter(next => @garden.ground_at(next) is some(:soil | :fixed(_)) and not @covers(next))
 }
