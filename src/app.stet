@@ -5,7 +5,7 @@ import ./map
 import ./progress { Progress, Record }
 import ./puzzle { Number, Puzzle }
 import ./steering { Letter, Word }
-import ./visit { Visit }
+import ./visit { Visit, is_grown_from, is_record_of }
 
 // Something to tell the player, until the next thing that they do.
 pub type Notice = refused(Word, Refusal) | hint(Hint)
@@ -13,9 +13,26 @@ pub type Notice = refused(Word, Refusal) | hint(Hint)
 pub type Direction = next | previous
 
 // Building a garden is slow, so one from an earlier run stays a record until the player goes there.
-type Waiting = visited(Visit) | recorded(Record)
+pub type Waiting = visited(Visit) | recorded(Record)
+
+spec fn is_remembered(waiting: Waiting, record: Record) -> Bool {
+  match waiting {
+    :visited(visit) => is_record_of(record, visit)
+    :recorded(recorded) => record == recorded
+  }
+}
+
+// The visit is what the player should find in a garden, given what was waiting there.
+spec fn is_found(waiting: Waiting, visit: Visit) -> Bool {
+  match waiting {
+    :visited(left) => visit == left
+    :recorded(record) => is_grown_from(visit, record)
+  }
+}
 
 fn Waiting.record(self) -> Record {
+  claim is_remembered(self, result)
+
   match self {
     :visited(visit) => visit.record()
     :recorded(record) => record
@@ -37,6 +54,9 @@ pub type App {
   // The worms and stars in other gardens, which wait there until the player comes back.
   put_aside: Map<Number, Waiting>,
 }
+  claim not @put_aside.has(@number)
+  // A hint is never shown for free.
+  claim if @notice is some(:hint(_)) { @visit.had_hint }
   // A refusal never outlasts its reason.
   claim if @notice is some(:refused(word, refusal)) { is_reason(refusal, @visit.game, word) }
   // Nor does a hint outlast the worm that it's for.
@@ -44,10 +64,49 @@ pub type App {
   // In a full garden Enter moves on, so there's no draft for it to drop, or notice to hide the win.
   claim if @visit.game.is_won() { @draft.is_empty() and @notice is none }
 
+pub spec fn App.garden(self, number: Number) -> Waiting {
+  if number == @number {
+    :visited(@visit)
+  } else {
+    @put_aside.get(number) else :recorded(Record.blank())
+  }
+}
+
+pub spec fn App.best_in(self, number: Number) -> Int {
+  match @garden(number) {
+    :visited(visit) => visit.best
+    :recorded(record) => record.best
+  }
+}
+
+pub spec fn App.had_hint_in(self, number: Number) -> Bool {
+  match @garden(number) {
+    :visited(visit) => visit.had_hint
+    :recorded(record) => record.had_hint
+  }
+}
+
 // Starts in garden `number`, with everything in `records` remembered.
 pub fn App.new(number: Number, records: Map<Number, Record> = Map()) -> App {
+  claim result.number == number
+    and is_grown_from(result.visit, records.get(number) else Record.blank())
+  claim every other: Number {
+    other == number or result.garden(other) == :recorded(records.get(other) else Record.blank())
+  }
+
   var put_aside = Map<Number, Waiting>()
-  for other, record in records { put_aside[other] = :recorded(record) }
+  for other, record in records {
+    invariant every key: Number {
+      if records.get(key) is some(done) and not _rest.has(key) {
+        put_aside.get(key) == :recorded(done)
+      } else {
+        not put_aside.has(key)
+      }
+    }
+
+    put_aside[other] = :recorded(record)
+  }
+
   visit = take_visit(edit put_aside, number)
   App { number, visit, put_aside }
 }
@@ -60,8 +119,24 @@ fn take_visit(edit put_aside: Map<Number, Waiting>, number: Number) -> Visit {
 }
 
 pub fn App.progress(self) -> Progress {
+  claim result.garden == @number
+  claim every number: Number {
+    is_remembered(@garden(number), result.records.get(number) else Record.blank())
+  }
+
   var records = Map<Number, Record>()
-  for number, waiting in @put_aside { records[number] = waiting.record() }
+  for number, waiting in @put_aside {
+    invariant every key: Number {
+      if @put_aside.get(key) is some(done) and not _rest.has(key) {
+        records.get(key) is some(record) and is_remembered(done, record)
+      } else {
+        not records.has(key)
+      }
+    }
+
+    records[number] = waiting.record()
+  }
+
   if not @visit.is_blank() { records[@number] = @visit.record() }
   Progress { garden: @number, records }
 }
@@ -195,17 +270,30 @@ pub spec fn keeps_worms(before: App, after: App) -> Bool {
   }
 }
 
+// The player finds what was waiting in the garden that they're now in. Every other is as it was, or
+// had nothing to remember.
+pub spec fn keeps_gardens(before: App, after: App) -> Bool {
+  is_found(before.garden(after.number), after.visit) and every number: Number {
+    number == after.number
+      or after.garden(number) == before.garden(number)
+      or (is_remembered(before.garden(number), Record.blank())
+        and after.garden(number) == :recorded(Record.blank()))
+  }
+}
+
 // Goes this many gardens on, or back if it's negative. There's no garden before the first.
 pub fn App.move_by(edit self, gardens: Int) {
   spec wanted = old @number + gardens
   claim if 1 <= wanted <= Int.max_value() { @number == wanted } else { identical(self, old self) }
-  claim keeps_worms(old self, self)
+  claim keeps_worms(old self, self) and keeps_gardens(old self, self)
 
   number = @number.checked_add(gardens) else return
   if number >= 1 { @go_to(number) }
 }
 
 fn App.go_to(edit self, number: Number) {
+  claim @number == number and keeps_worms(old self, self) and keeps_gardens(old self, self)
+
   if number == @number { return }
 
   @clear_draft()

@@ -11,9 +11,20 @@ pub fn word_of(text: Str) -> Word {
   text.char_list().map(char => to_letter(char) else panic("a word has only letters"))
 }
 
+pub spec fn spells(text: Str, word: [Letter]) -> Bool {
+  text.size == word.size and every i in 0..word.size { text[i] - 'A' == word[i] - 'a' }
+}
+
 pub fn capitals(word: [Letter]) -> Text {
+  claim spells(result, word)
+
   var text = ""
-  for letter in word { text.push(letter.upper_ascii()) }
+  for at, letter in word {
+    invariant spells(text, word[..at])
+
+    text.push(letter.upper_ascii())
+  }
+
   text
 }
 

@@ -1,17 +1,18 @@
 // What the screen shows, and what each key does.
 import extra/term_ui as ui
 import extra/tui { Event, Frame, Run, Style }
-import ./app { App, erases, keeps_worms, plays_draft, restarts }
+import ./app { App, erases, keeps_gardens, keeps_worms, plays_draft, restarts }
 import ./bank_view
 import ./board
 import ./game { Refusal }
 import ./hints { Hint }
 import ./map_view
 import ./progress { Progress }
+import ./puzzle { Number }
 import ./star_view
 import ./status { Status, status_of }
 import ./steering { Word, capitals }
-import ./visit { Visit }
+import ./visit { Visit, earned }
 import ./worm { Obstacle }
 
 const page_columns = 76
@@ -35,8 +36,8 @@ const green = Style { color: :green, bold: true }
 // This runs again after every key or timer, so change the state only inside a handler. `save`
 // returns whether it succeeded.
 pub fn show(edit app: App, save: fn(take Progress) -> Bool) {
-  // Neither drawing nor the passing of time changes the worm.
-  claim if handle_key never called { app.visit.game == old app.visit.game }
+  // Neither drawing nor the passing of time changes a worm, a hint or a star.
+  claim if handle_key never called { app.visit == old app.visit and keeps_gardens(old app, app) }
 
   // A key is saved before it's drawn, so a hint can't be seen and then forgotten.
   ui.intercept_keys(event => {
@@ -50,8 +51,48 @@ pub fn show(edit app: App, save: fn(take Progress) -> Bool) {
   ui.canvas((edit screen) => draw(edit screen, app))
 }
 
+spec fn has_grown(before: App, after: App) -> Bool {
+  after.number == before.number and after.visit.game.played.size > before.visit.game.played.size
+}
+
 // Returns false for a key that the game has no use for, such as Ctrl-C.
 fn handle_key(edit app: App, event: Event) -> Bool {
+  spec is_in_garden = old app.selected is none
+  spec is_restart = is_in_garden and event is :key(:char('r'), :ctrl)
+  spec is_hint = is_in_garden and event is :key(:char('?'), _) and not (old app.visit.game).is_won()
+
+  // No star is ever lost.
+  claim every number: Number { app.best_in(number) >= (old app).best_in(number) }
+
+  // A best only changes when a word is played, to what that has earned if it's more.
+  claim every number: Number {
+    app.best_in(number)
+      == if number == app.number and has_grown(old app, app) {
+        max((old app).best_in(number), earned(app.visit.game, app.visit.had_hint))
+      } else {
+        (old app).best_in(number)
+      }
+  }
+
+  // Only a hint that's given marks a try, and only Ctrl-R in that garden clears the mark.
+  claim every number: Number {
+    app.had_hint_in(number)
+      == if number == old app.number and (is_restart or is_hint) {
+        is_hint
+      } else {
+        (old app).had_hint_in(number)
+      }
+  }
+
+  // A key only changes the garden that I'm in, and not even that from the map or as I leave.
+  claim if is_in_garden and app.number == old app.number {
+    every number: Number {
+      number == app.number or app.garden(number) == (old app).garden(number)
+    }
+  } else {
+    keeps_gardens(old app, app)
+  }
+
   if app.selected is none {
     handle_garden_key(edit app, event)
   } else {
@@ -60,6 +101,15 @@ fn handle_key(edit app: App, event: Event) -> Bool {
 }
 
 fn handle_map_key(edit app: App, event: Event) -> Bool {
+  proved require app.selected is not none
+  claim if event is :key(:enter, _) | :key(:char('j'), :ctrl) {
+    app.number == old app.selected and app.selected is none
+  } else {
+    app.number == old app.number and app.visit == old app.visit and app.draft == old app.draft
+  }
+
+  claim if event is :key(:escape, _) { app.selected is none }
+
   match event {
     :key(:char('q'), :ctrl) => ui.quit()
     :key(:enter, _) | :key(:char('j'), :ctrl) => app.go_to_selected()
@@ -97,6 +147,10 @@ fn handle_garden_key(edit app: App, event: Event) -> Bool {
     or is_restart_key
     or is_move_key
     or app.visit.game == old app.visit.game
+
+  claim if event is :key(:char('g'), :ctrl) {
+    app.selected == app.number and app.draft == old app.draft
+  }
 
   // Enter does what the status line offers after a win.
   claim if is_enter and status_of(old app) == :won { app.number == old app.number + 1 }
