@@ -1,5 +1,5 @@
 // Finds how few words can fill a garden. That may be fewer than its known solution has.
-import ./game { Game, is_on_the_way, is_playable, is_solution }
+import ./game { Game, is_on_the_way, is_playable, is_solution, joined_is_short }
 import ./garden { Garden }
 import ./puzzle { Puzzle, is_solved }
 import ./steering { Segment, Word }
@@ -60,7 +60,7 @@ fn shortest_win(edit game: Game, to_beat: Size) -> Size {
     is_on_the_way(game, words, body)
   }
 
-  if game.played.size + 1 >= to_beat or game.worm.has_walled_off_a_square() { return to_beat }
+  if is_too_far_behind(game, to_beat) or game.worm.has_walled_off_a_square() { return to_beat }
 
   var shortest = to_beat
   for at, word in copy game.bank {
@@ -76,4 +76,26 @@ fn shortest_win(edit game: Game, to_beat: Size) -> Size {
   }
 
   shortest
+}
+
+// Even the bank's longest word, over and over, wouldn't fill the garden in time.
+fn is_too_far_behind(game: Game, to_beat: Size) -> Bool {
+  claim if result {
+    takes_at_least(game.worm.garden, game.bank, game.played, to_beat)
+  }
+
+  longest = game.bank.map(word => word.size).max() else panic("a bank holds its solution")
+  length = game.worm.full_length()
+  prove every words: List<Word> {
+    every body: List<Segment> {
+      if game.played.is_prefix_of(words) and is_solution(game.worm.garden, game.bank, words, body) {
+        length <= game.worm.body.size + (words.size - game.played.size) * longest
+      }
+    }
+  } by {
+    is_on_the_way(game, words, body)
+    joined_is_short(words, game.played.size, longest)
+  }
+
+  length > game.worm.body.size + (to_beat - 1 - game.played.size) * longest
 }

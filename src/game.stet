@@ -105,6 +105,14 @@ proof fn joined_grows(words: [Word], count: Int) {
   if count < words.size { joined_grows(words[..words.size - 1], count) }
 }
 
+// Each word after the first `count` adds no more letters than the longest has.
+pub proof fn joined_is_short(words: [Word], count: Int, longest: Int) {
+  require 0 <= count <= words.size, every word in words { word.size <= longest }
+  claim joined(words).size <= joined(words[..count]).size + (words.size - count) * longest
+
+  if count < words.size { joined_is_short(words[..words.size - 1], count, longest) }
+}
+
 // The words are some that could be played in this game from its start, and they'd make this body.
 pub spec fn is_play(game: Game, words: [Word], body: [Segment]) -> Bool {
   (every word in words { game.bank.has(word) })

@@ -147,34 +147,66 @@ pub spec fn is_filling(worm: Worm, body: [Segment]) -> Bool {
     and is_full(worm.garden, body)
 }
 
+spec fn is_free(worm: Worm, spot: Spot) -> Bool {
+  worm.garden.ground_at(spot) is some(:soil | :fixed(_))
+    and not is_covered(worm.garden, worm.body, spot)
+}
+
+fn Worm.free_spots(self) -> List<Spot> {
+  claim result.all_distinct(spot => spot) and every spot in result { is_free(self, spot) }
+
+  var spots = List<Spot>()
+  for row, grounds in @garden.rows {
+    invariant spots.all_distinct(spot => spot)
+      and every spot in spots { is_free(self, spot) and spot.row < row }
+
+    for column, ground in grounds {
+      invariant spots.all_distinct(spot => spot) and every spot in spots {
+        is_free(self, spot) and (spot.row < row or (spot.row == row and spot.column < column))
+      }
+
+      spot = Spot { column, row }
+      if ground is not :stone and not @covers(spot) { spots.push(spot) }
+    }
+  }
+
+  spots
+}
+
 pub fn Worm.has_walled_off_a_square(self) -> Bool {
   claim if result {
     every body: List<Segment> { not is_filling(self, body) }
   }
 
   reached = @reach()
-  for row, grounds in @garden.rows {
-    for column, ground in grounds {
-      spot = Spot { column, row }
-      if ground is not :stone and not reached.has(spot) and not @covers(spot) {
-        prove every body: List<Segment> {
-          if is_filling(self, body) { not is_covered(@garden, body, spot) }
-        } by {
-          stays_within(self, reached, body, body.size)
-        }
-
-        return true
-      }
-    }
+  walled_off = @free_spots().first_where(spot => not reached.has(spot)) else return false
+  prove every body: List<Segment> {
+    if is_filling(self, body) { not is_covered(@garden, body, walled_off) }
+  } by {
+    stays_within(self, reached, body, body.size)
   }
 
-  false
+  true
+}
+
+// Returns how long the body has to be to fill the garden.
+pub fn Worm.full_length(self) -> Int {
+  claim every body: List<Segment> {
+    if is_filling(self, body) { body.size >= result }
+  }
+
+  free = @free_spots()
+  prove every body: List<Segment> {
+    if is_filling(self, body) { body.size - @body.size >= free.size }
+  } by {
+    pigeonhole(free, spot => spot, body[@body.size..].map(segment => segment.pose.spot))
+  }
+
+  @body.size + free.size
 }
 
 spec fn is_exit(worm: Worm, from: Spot, to: Spot) -> Bool {
-  (to.column - from.column).abs() + (to.row - from.row).abs() == 1
-    and worm.garden.ground_at(to) is some(:soil | :fixed(_))
-    and not is_covered(worm.garden, worm.body, to)
+  (to.column - from.column).abs() + (to.row - from.row).abs() == 1 and is_free(worm, to)
 }
 
 // No free square is next to these without being one of them.

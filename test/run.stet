@@ -1,6 +1,7 @@
 // Plays the highest-numbered garden to a win in the built program, PROGRAM, on a terminal of its
-// own.
+// own, with 1,000 other gardens saved.
 import exec
+import io
 import net
 import settings
 import tasks
@@ -39,7 +40,16 @@ fn follow_hints(terminal: net.Conn, edit screen: tui.Pane) {
   }
 }
 
+// These gardens are never entered, so it doesn't matter that the words are garden 22's.
+fn save_many_gardens() {
+  words = "POD LEAFY VINE COOP NOOK BEE ALOE ICE AVENUE LILAC YARD ICE".replace(" ", `","`)
+  record = `{"words":["` + words + `"],"is_full":true,"had_hint":false,"best":2}`
+  records = List.filled_by(1000, at => "[{at + 1},{record}]")
+  io.save(".wriggle", `{"garden":1,"records":[` + records.join(",") + "]}")
+}
+
 fn main() {
+  save_many_gardens()
   program = settings.program("PROGRAM") else panic("PROGRAM isn't set")
   options = exec.Start {
     input: :terminal,
@@ -50,16 +60,23 @@ fn main() {
     input_permit: exec.any_input(),
   }
 
+  began = Clock.monotonic()
   :started(child) =
     exec.start("{program} 9223372036854775807", options) else panic("it didn't start")
   terminal = Exec.stream(child, :input) else panic("it has no terminal")
   var screen = tui.Pane.new(80, 24, 0)
   _ = wait_until(terminal, edit screen, text => text.contains("Word bank"))
+
+  // This leaves room for a busy machine. Building every garden would take over a minute.
+  if Clock.monotonic() - began > 10s { panic("it was slow to start") }
   follow_hints(terminal, edit screen)
   _ = wait_until(terminal, edit screen, text => text.contains("✿"))
+  terminal.add("\x07".bytes)
+  _ = wait_until(terminal, edit screen, text => text.contains("Total: 2,002 stars"))
   terminal.add("\x11".bytes)
 
   // Read to the end, since it can't end while the terminal's buffer is full.
   while tasks.limit_waits(10s, () => terminal.next()) is not none {}
   if not exec.wait_for_end(child) is :exited(0) { panic("it didn't end cleanly") }
+  if io.read_text(".wriggle").count("best") != 1001 { panic("a garden wasn't saved") }
 }
