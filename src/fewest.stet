@@ -65,7 +65,6 @@ fn shortest_win(edit game: Game, to_beat: Size) -> Size {
   var shortest = to_beat
   for at, word in copy game.bank {
     invariant game == old game and shortest <= to_beat
-    invariant shortest == to_beat or can_be_filled_in(garden, bank, shortest)
     invariant every tried in bank[..at] {
       if is_playable(old game, tried) { takes_at_least(garden, bank, played + [tried], shortest) }
     }

@@ -129,14 +129,10 @@ pub proof fn is_on_the_way(game: Game, words: [Word], body: [Segment]) {
   claim if game.played.size < words.size { is_playable(game, words[game.played.size]) }
 
   (count, burrow) = (game.played.size, game.worm.garden.burrow)
-  joined_grows(words, count)
-  prove words[..count] == game.played
   letters_fix_the_line(game.worm.body, body, burrow, game.worm.body.size)
   if count < words.size {
     longer = game.worm.body + trail(game.worm.head(), words[count])
     joined_grows(words, count + 1)
-    prove joined(words[..count + 1]) == joined(game.played) + words[count]
-    prove is_steered(longer, burrow)
     letters_fix_the_line(longer, body, burrow, longer.size)
   }
 }

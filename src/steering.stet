@@ -19,12 +19,7 @@ pub fn capitals(word: [Letter]) -> Text {
   claim spells(result, word)
 
   var text = ""
-  for at, letter in word {
-    invariant spells(text, word[..at])
-
-    text.push(letter.upper_ascii())
-  }
-
+  for letter in word { text.push(letter.upper_ascii()) }
   text
 }
 

@@ -73,7 +73,6 @@ fn replay(puzzle: Puzzle, texts: [Text]) -> Game {
 
   var game = puzzle.start()
   for at, text in texts {
-    invariant game.worm.garden == puzzle.garden and game.bank == puzzle.bank
     invariant game.played.size == at and every i in 0..at { spells(texts[i], game.played[i]) }
 
     word = puzzle.bank.first_where(word => capitals(word) == text) else break
@@ -89,10 +88,8 @@ pub proof fn comes_back(left: Visit, record: Record, back: Visit) {
   require back.game.worm.garden == left.game.worm.garden, back.game.bank == left.game.bank
   claim back == left
 
-  prove every i in 0..back.game.played.size { back.game.played[i] == left.game.played[i] }
-
+  // Each word fitted before, so the replay can't have stopped early.
   is_on_the_way(back.game, left.game.played, left.game.worm.body)
-  prove back.game == left.game
 }
 
 pub fn Visit.record(self) -> Record {

@@ -223,12 +223,7 @@ proof fn stays_within(worm: Worm, spots: [Spot], body: [Segment], count: Int) {
   require worm.body.size <= count <= body.size
   claim every i in worm.body.size..count { spots.has(body[i].pose.spot) }
 
-  if count > worm.body.size {
-    stays_within(worm, spots, body, count - 1)
-    from = if count == 1 { worm.garden.burrow } else { body[count - 2].pose }
-    prove spots.has(from.spot)
-    prove is_exit(worm, from.spot, body[count - 1].pose.spot)
-  }
+  if count > worm.body.size { stays_within(worm, spots, body, count - 1) }
 }
 
 // Returns the head's square, and every square left to fill that isn't walled off from it.
