@@ -1,7 +1,11 @@
 # Notes
 
 ## Open questions about the spec
-None.
+- **Must the map know that a saved worm will be cut?** Building a garden takes about a tenth of a
+  second, so here the map goes by what was saved until the garden is entered. That's only wrong if
+  the file was edited or the gardens have changed.
+- **Should the command to come back repeat `--save FILE`?** Here it's just `wriggle` and the number,
+  as before.
 
 ## Rules that must always hold
 1. The worm grows one square for each letter: straight ahead for a vowel, to its left for a
@@ -36,14 +40,18 @@ None.
   take words back is a hint too. In a full garden ? gives no hint, and costs nothing.
 - The garden that I'm in, every worm, each try's hint and each garden's best are saved as I play.
   Typed letters aren't.
-- A file that isn't a save is left untouched, and the program exits with 1. If the file can't be
-  written, play goes on, and the screen says "Not saved" until it can.
-- A second copy on the same file never saves, even after the first has quit.
+- A file that isn't a save is left untouched, and the program exits with 1. An empty file isn't one.
+- If the file can't be written, play goes on, and the screen says "Not saved" until it can. It's
+  tried again every second. A missing folder isn't created.
+- A second copy on the same file never saves, even after the first has quit. Two that start at the
+  same moment may settle it either way, but only one saves.
+- A file that something else changes during play is left alone, and the screen says "Not saved".
 - A saved worm is cut just before its first word that isn't in the bank or doesn't fit. The stars
   stay.
 - No key changes a worm while the map is open. A move that would pass the first or the last garden
-  stops there.
+  stops there. Enter on the garden that I'm in keeps what's typed, as Esc does.
 - A window that's too small shows the size that's needed, and the keys still work.
-- Leaving prints the command to come back only if my place wasn't saved.
+- Leaving prints the command to come back only if my place wasn't saved. It's left out in garden 1
+  if there's no save file, since that's where I'd start anyway.
 - Changing the word list, the stages or the search changes which garden each number gives, and so
   cuts the worms that are saved.
