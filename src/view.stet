@@ -58,8 +58,45 @@ spec fn has_grown(before: App, after: App) -> Bool {
 // Returns false for a key that the game has no use for, such as Ctrl-C.
 fn handle_key(edit app: App, event: Event) -> Bool {
   spec is_in_garden = old app.selected is none
-  spec is_restart = is_in_garden and event is :key(:char('r'), :ctrl)
-  spec is_hint = is_in_garden and event is :key(:char('?'), _) and not (old app.visit.game).is_won()
+  spec is_enter = event is :key(:enter, _) | :key(:char('j'), :ctrl)
+  spec is_play_key = is_in_garden and (is_enter or event is :key(:char(' '), _))
+  spec is_erase_key = is_in_garden and event is :key(:backspace, _) | :key(:char('h'), :ctrl)
+  spec is_restart_key = is_in_garden and event is :key(:char('r'), :ctrl)
+  spec is_move_key = event is :key(:page_up | :page_down, _) or (is_enter and not is_in_garden)
+  spec is_hint_key =
+    is_in_garden and event is :key(:char('?'), _) and not (old app.visit.game).is_won()
+  claim if is_play_key and not (old app.draft).is_empty() { plays_draft(old app, app) }
+  claim if is_play_key
+      and (old app.draft).is_empty()
+      and not (is_enter and (old app.visit.game).is_won()) {
+    identical(app, old app)
+  }
+
+  claim if is_erase_key { erases(old app, app) }
+  claim if is_restart_key { restarts(old app, app) }
+  claim if is_move_key or app.number != old app.number { keeps_worms(old app, app) }
+  claim is_play_key
+    or is_erase_key
+    or is_restart_key
+    or is_move_key
+    or app.visit.game == old app.visit.game
+
+  claim if is_in_garden and event is :key(:char('g'), :ctrl) {
+    app.selected == app.number and app.draft == old app.draft
+  }
+
+  // Enter does what the status line offers after a win.
+  claim if is_in_garden and is_enter and status_of(old app) == :won {
+    app.number == old app.number + 1
+  }
+
+  // On the map, Enter goes to the selected garden, and no other key touches the one that I'm in.
+  claim if not is_in_garden and is_enter { app.number == old app.selected and app.selected is none }
+  claim if not is_in_garden and not is_enter {
+    app.number == old app.number and app.visit == old app.visit and app.draft == old app.draft
+  }
+
+  claim if event is :key(:escape, _) { app.selected is none }
 
   // No star is ever lost.
   claim every number: Number { app.best_in(number) >= (old app).best_in(number) }
@@ -77,8 +114,8 @@ fn handle_key(edit app: App, event: Event) -> Bool {
   // Only a hint that's given marks a try, and only Ctrl-R in that garden clears the mark.
   claim every number: Number {
     app.had_hint_in(number)
-      == if number == old app.number and (is_restart or is_hint) {
-        is_hint
+      == if number == old app.number and (is_restart_key or is_hint_key) {
+        is_hint_key
       } else {
         (old app).had_hint_in(number)
       }
@@ -101,15 +138,6 @@ fn handle_key(edit app: App, event: Event) -> Bool {
 }
 
 fn handle_map_key(edit app: App, event: Event) -> Bool {
-  proved require app.selected is not none
-  claim if event is :key(:enter, _) | :key(:char('j'), :ctrl) {
-    app.number == old app.selected and app.selected is none
-  } else {
-    app.number == old app.number and app.visit == old app.visit and app.draft == old app.draft
-  }
-
-  claim if event is :key(:escape, _) { app.selected is none }
-
   match event {
     :key(:char('q'), :ctrl) => ui.quit()
     :key(:enter, _) | :key(:char('j'), :ctrl) => app.go_to_selected()
@@ -127,34 +155,6 @@ fn handle_map_key(edit app: App, event: Event) -> Bool {
 }
 
 fn handle_garden_key(edit app: App, event: Event) -> Bool {
-  spec is_enter = event is :key(:enter, _) | :key(:char('j'), :ctrl)
-  spec is_play_key = is_enter or event is :key(:char(' '), _)
-  spec is_erase_key = event is :key(:backspace, _) | :key(:char('h'), :ctrl)
-  spec is_restart_key = event is :key(:char('r'), :ctrl)
-  spec is_move_key = event is :key(:page_up | :page_down, _)
-  claim if is_play_key and not (old app.draft).is_empty() { plays_draft(old app, app) }
-  claim if is_play_key
-      and (old app.draft).is_empty()
-      and not (is_enter and (old app.visit.game).is_won()) {
-    identical(app, old app)
-  }
-
-  claim if is_erase_key { erases(old app, app) }
-  claim if is_restart_key { restarts(old app, app) }
-  claim if is_move_key or app.number != old app.number { keeps_worms(old app, app) }
-  claim is_play_key
-    or is_erase_key
-    or is_restart_key
-    or is_move_key
-    or app.visit.game == old app.visit.game
-
-  claim if event is :key(:char('g'), :ctrl) {
-    app.selected == app.number and app.draft == old app.draft
-  }
-
-  // Enter does what the status line offers after a win.
-  claim if is_enter and status_of(old app) == :won { app.number == old app.number + 1 }
-
   // A terminal may send Enter as a line feed, which is Ctrl-J, and Backspace as Ctrl-H.
   match event {
     :key(:char('q'), :ctrl) => ui.quit()
