@@ -1,11 +1,10 @@
 # Notes
 
 ## Open questions about the spec
-- **Must the map know that a saved worm will be cut?** Building a garden takes about a tenth of a
-  second, so here the map goes by what was saved until the garden is entered. That's only wrong if
-  the file was edited or the gardens have changed.
-- **Should the command to come back repeat `--save FILE`?** Here it's just `wriggle` and the number,
-  as before.
+- **What becomes of a hint when a restart is undone?** The ticket doesn't say. By rule 8, the hint of
+  the worm's own try comes back with it. Here a hint that was taken since the last Ctrl-R counts
+  too, since only Ctrl-R clears one. So a full worm that won three stars shows two after Ctrl-R, ?
+  and Ctrl-U, though the garden's best stays at three.
 
 ## Rules that must always hold
 1. The worm grows one square for each letter: straight ahead for a vowel, to its left for a
@@ -20,6 +19,9 @@
 8. A win gets exactly the stars that it earned: a worm whose try had a hint never gets the star for
    none.
 9. I never lose a star, and I come back to each worm as I left it.
+10. Ctrl-U brings back exactly the words that Ctrl-R cleared, in the garden that it cleared them
+    from.
+11. When nothing is on offer, Ctrl-U changes nothing.
 
 ## Other rules
 - Y is a consonant. A letter turns the worm before it grows. A word may be used again.
@@ -38,8 +40,15 @@
   it has fewer words. A garden's best is the most from any one win.
 - A try begins on the first visit and at Ctrl-R, and nothing else ends it. A hint that only says to
   take words back is a hint too. In a full garden ? gives no hint, and costs nothing.
+- Ctrl-R offers to undo itself if it clears at least one word. The offer lasts until I use it, have a
+  word accepted, go to another garden or quit. Nothing else ends it: not a hint, another Ctrl-R, or
+  a key that leaves me in the same garden, such as Page Up in garden 1.
+- The garden's screen names Ctrl-U just while it's on offer. On the map it does nothing.
+- Ctrl-U clears what's typed, and any hint or refusal that's showing. The try then counts as having
+  had a hint if it had one already, or if the worm's own try did. A full worm comes back full, but
+  that isn't another win, so the best stays as it is.
 - The garden that I'm in, every worm, each try's hint and each garden's best are saved as I play.
-  Typed letters aren't.
+  Typed letters and the offer of Ctrl-U aren't.
 - A file that isn't a save is left untouched, and the program exits with 1. An empty file isn't one.
 - If the file can't be written, play goes on, and the screen says "Not saved" until it can. It's
   tried again every second. A missing folder isn't created.
@@ -48,10 +57,11 @@
 - A file that something else changes during play is left alone, and the screen says "Not saved".
 - A saved worm is cut just before its first word that isn't in the bank or doesn't fit. The stars
   stay.
+- The map goes by what was saved until a garden is entered, even if its worm will then be cut.
 - No key changes a worm while the map is open. A move that would pass the first or the last garden
   stops there. Enter on the garden that I'm in keeps what's typed, as Esc does.
 - A window that's too small shows the size that's needed, and the keys still work.
 - Leaving prints the command to come back only if my place wasn't saved. It's left out in garden 1
-  if there's no save file, since that's where I'd start anyway.
+  if there's no save file, since that's where I'd start anyway. It doesn't repeat `--save FILE`.
 - Changing the word list, the stages or the search changes which garden each number gives, and so
   cuts the worms that are saved.
