@@ -45,6 +45,8 @@ pub type App {
   pub readonly visit: Visit,
   pub readonly draft: Word = [],
   pub readonly notice: Notice? = none,
+  // The visit as it was before a restart cleared its worm, while that can still be undone.
+  pub readonly cleared: Visit? = none,
   // How far the flowers have spread along a worm that fills its garden.
   pub readonly flowers: Size = 0,
   // The garden that's selected on the map, while that's open.
@@ -218,7 +220,12 @@ pub fn App.play_draft(edit self) {
   word = @draft
   @clear_draft()
   @flowers = 0
-  @visit.play(word) catch refusal { @notice = :refused(word, refusal) }
+  @visit.play(word) catch refusal {
+    @notice = :refused(word, refusal)
+    return
+  }
+
+  @cleared = none
 }
 
 pub fn App.ask_for_hint(edit self) {
@@ -253,7 +260,16 @@ pub fn App.restart(edit self) {
   claim restarts(old self, self)
 
   @clear_draft()
+
+  // A slip is often a double press, so an empty garden doesn't replace the worm that's on offer.
+  if not @visit.game.played.is_empty() { @cleared = @visit }
   @visit.restart()
+}
+
+pub fn App.undo_restart(edit self) {
+  cleared = @cleared.take() else return
+  @clear_draft()
+  @visit.bring_back(cleared)
 }
 
 spec fn App.game_in(self, number: Number) -> Game? {
@@ -297,6 +313,7 @@ fn App.go_to(edit self, number: Number) {
   if number == @number { return }
 
   @clear_draft()
+  @cleared = none
   if not @visit.is_blank() { @put_aside[@number] = :visited(@visit) }
   @visit = take_visit(edit @put_aside, number)
   @number = number

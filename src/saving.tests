@@ -97,6 +97,31 @@ test "a kill after a trip through the map loses no worm" with scenarios {
   })
 }
 
+test "the offer to undo a restart isn't saved" with scenarios {
+  at_home(() => {
+    first = start()
+    _ = press(first, "wheel ", "9 squares left")
+    _ = press(first, "\x12", "14 squares left")
+    expect not quit(first)
+    expect press(start(), "\x15a", "> A_").contains("14 squares left")
+  })
+}
+
+test "a worm that Ctrl-U brings back is saved at once, with its hint" with scenarios {
+  at_home(() => {
+    (hint, note) = each(("", "No hint yet"), ("?", "This try has had a hint"))
+    first = start("22")
+    _ = press(first, "{hint}pod leafy vine ", "3 words used")
+    _ = press(first, "\x12", "0 words used")
+    _ = press(first, "\x15", "3 words used")
+    first.signal(:kill)
+
+    shown = screen(start())
+    expect shown.contains("Garden 22   36 squares left")
+    expect shown.contains("3 words used") and shown.contains(note)
+  })
+}
+
 test "--save keeps its own file" with scenarios {
   at_home(() => {
     expect not quit(start("2 --save other"))

@@ -159,6 +159,7 @@ fn handle_garden_key(edit app: App, event: Event) -> Bool {
   match event {
     :key(:char('q'), :ctrl) => ui.quit()
     :key(:char('r'), :ctrl) => app.restart()
+    :key(:char('u'), :ctrl) => app.undo_restart()
     :key(:char('g'), :ctrl) => app.open_map()
     :key(:enter, _) | :key(:char('j'), :ctrl) if app.visit.game.is_won() => app.move_by(1)
     :key(:page_down, _) => app.move_by(1)

@@ -297,6 +297,92 @@ test "Ctrl-Q quits from the map" {
   expect player.session.has_quit()
 }
 
+const restart = "\x12"
+const undo = "\x15"
+
+test "Ctrl-U brings back the worm that Ctrl-R cleared, and it can still win three stars" {
+  var player = Player.new(1)
+  expect player.press("wheel curly {restart}").contains("14 squares left")
+  back = player.press(undo)
+  expect back.contains(each("   4 squares left", "2 words used"))
+  expect back == screen_after("wheel curly ")
+  expect player.press("neat ").contains("You won 3 stars!")
+}
+
+test "Ctrl-U undoes a double press, clears what's typed, and works just once" {
+  var player = Player.new(2)
+  back = player.press("beet quail ic{restart}{restart}gra{undo}")
+  expect back.contains("   8 squares left") and back.contains("> _")
+  shorter = player.press("\x7f")
+  expect shorter.contains("13 squares left") and shorter.contains("> QUAIL_")
+  expect player.press(undo) == shorter
+}
+
+test "the offer outlasts a refusal and the map, where Ctrl-U does nothing" {
+  var player = Player.new(1)
+  refused = player.press("wheel {restart}zzz ")
+  expect refused.contains("14 squares left") and refused.contains("Refused")
+  expect player.press("{open_map}{undo}{each("\x1b", "\r")}") == refused
+  back = player.press(undo)
+  expect back.contains("9 squares left") and not back.contains("Refused")
+}
+
+test "an accepted word ends the offer, and the next Ctrl-R offers the new worm" {
+  var player = Player.new(1)
+  shown = player.press("wheel curly {restart}wheel ")
+  expect shown.contains("9 squares left") and player.press(undo) == shown
+  expect player.press(restart + undo) == shown
+  expect player.press("\x7f{restart}{undo}") == screen_after("")
+}
+
+test "going to another garden ends the offer" {
+  var player = Player.new(1)
+  away = each(page_down, "{open_map}{down}\r")
+  expect player.press("wheel {restart}{away}{undo}").contains("Garden 2   17 squares left")
+  expect player.press(page_up + undo).contains("Garden 1   14 squares left")
+}
+
+test "a page key with no garden to go to keeps the offer" {
+  (number, key) = each((1, page_up), (Int.max_value(), page_down))
+  word = capitals(Puzzle.numbered(number).solution[0])
+  expect screen_after("{word} {restart}{key}{undo}", number).contains("1 word used")
+}
+
+test "a worm that filled its garden comes back full" {
+  var player = Player.new(1)
+  back = player.press("wheel curly neat {restart}{undo}")
+  expect back.contains("The garden is full!") and back == screen_after("wheel curly neat ")
+  expect player.press(open_map).contains("Total: 3 stars")
+  expect player.press("\x1b\r").contains("Garden 2")
+}
+
+test "with nothing on offer, Ctrl-U leaves the letters, a refusal or a hint alone" {
+  keys = each("", "wheel cu", "zzz ", "?", "wh{restart}cu", "wheel \x7f{restart}")
+  expect screen_after(keys + undo) == screen_after(keys)
+}
+
+test "undoing a restart doesn't make a hint free, whether it came before or after" {
+  keys = each(
+    "?wheel curly {restart}",
+    "?wheel curly {restart}{restart}",
+    "?wheel curly {restart}{undo}{restart}",
+    "wheel curly {restart}?",
+  )
+
+  won = screen_after("{keys}{undo}neat ")
+  expect won.contains("You won 2 stars: this try had a hint.") and won.contains("Best ★★☆")
+}
+
+test "a worm that comes back isn't charged for the hint of some other try" {
+  keys = each("?{restart}wheel curly {restart}", "wheel curly {restart}?{restart}")
+  expect screen_after("{keys}{undo}neat ").contains("You won 3 stars!")
+}
+
+test "a full worm that comes back neither gains nor loses the garden a star" {
+  expect screen_after("?wheel curly neat {restart}{undo}") == screen_after("?wheel curly neat ")
+  expect screen_after("wheel curly neat {restart}?{undo}").contains("Best ★★★")
+}
+
 table Press | keys: Str {
   next_word | down
   last_word | up

@@ -136,6 +136,12 @@ pub fn Visit.restart(edit self) {
   @had_hint = false
 }
 
+// The worm brings its try's hint back with it, or a restart and an undo would make a hint free.
+pub fn Visit.bring_back(edit self, cleared: Visit) {
+  @game = cleared.game
+  @had_hint = @had_hint or cleared.had_hint
+}
+
 // There's nothing to remember, since a first visit would be just the same.
 pub fn Visit.is_blank(self) -> Bool {
   claim result == is_record_of(Record.blank(), self)
