@@ -11,7 +11,9 @@ pub data Model {
   notice: Text? = none,
   fewest: Int? = none,
   had_hint: Bool = false,
-  wins: List<Int> = [],  // the stars of each win so far
+  wins: List<Int> = [],      // the stars of each win so far
+  offered: List<Text> = [],  // the words that Ctrl-U would bring back
+  offered_had_hint: Bool = false,
 }
 
 // A square, the direction that the worm came into it by, and its letter.
@@ -92,6 +94,7 @@ pub fn Model.enter(edit self) {
     @notice = "Refused: {word} {why}."
   } else {
     @played.push(word)
+    @offered = []
     if @is_full() { @wins.push(@stars()) }
   }
 }
@@ -105,8 +108,18 @@ pub fn Model.best(self) -> Int { @wins.max() else 0 }
 pub fn star_marks(stars: Int) -> Str { ["☆☆☆", "★☆☆", "★★☆", "★★★"][stars] }
 
 pub fn Model.restart(edit self) {
+  if not @played.is_empty() { (@offered, @offered_had_hint) = (@played, @had_hint) }
   (@played, @draft, @notice, @had_hint) = ([], "", none, false)
 }
+
+pub fn Model.undo_restart(edit self) {
+  if @offered.is_empty() { return }
+  (@played, @offered, @draft, @notice) = (@offered, [], "", none)
+  if @offered_had_hint { @had_hint = true }
+}
+
+// The player goes to another garden, or quits.
+pub fn Model.leave(edit self) { (@offered, @draft, @notice) = ([], "", none) }
 
 pub fn Model.backspace(edit self) {
   @notice = none
@@ -132,7 +145,12 @@ pub fn Model.score(self) -> Text {
 
 // Returns the row below the garden.
 pub fn Model.prompt(self) -> Text {
-  if not @is_full() { return "> {shortened(@draft)}_" }
+  typed = "> {shortened(@draft)}_"
+  if not @offered.is_empty() {
+    return "{typed.pad_end(30)} Ctrl-U brings back the worm that you cleared"
+  }
+
+  if not @is_full() { return typed }
   match @stars() {
     3 => "★★★ You won 3 stars!"
     2 if @had_hint => "★★☆ You won 2 stars: this try had a hint."

@@ -51,6 +51,7 @@ fn Match.expect_screen(self, screen: Str) {
   expect lines[top + 1..bottom].map(line => "{line.split_text("│").list()[1]}") == @model.board()
   expect lines[bottom + 1] == @model.prompt()
   expect lines[bottom + 2] == @model.status()
+  expect screen.contains("Ctrl-U") == not @model.offered.is_empty()
 }
 
 fn Match.type_text(edit self, text: Str) {
@@ -78,7 +79,7 @@ fn Match.try_word(edit self, word: Str) {
 fn Match.go_to(edit self, number: Int, keys: Str) {
   screen = @send(keys)
   if number >= 1 {
-    @model.set_draft("")
+    @model.leave()
     @others[@number] = @model
     @number = number
     @model = @others.get(number)
@@ -129,7 +130,7 @@ fn Match.backspace(edit self) {
 // Esc.
 fn Match.use_map(edit self, steps_down: Size, is_going: Bool) {
   moves = @keyboard.up.repeat(Size(@number)) + @keyboard.down.repeat(steps_down)
-  shown = @send("\x07{moves}{@keyboard.backspace}\x12a? ").words().list().join(" ")
+  shown = @send("\x07{moves}{@keyboard.backspace}\x15\x12a? ").words().list().join(" ")
 
   var models = copy @others
   models[@number] = @model
@@ -153,7 +154,7 @@ fn Match.use_map(edit self, steps_down: Size, is_going: Bool) {
 fn Match.quit_and_start(edit self) {
   progress = json.decode_saved<Progress>(json.encode(@app.progress()))
   @app = App.new(progress.garden, progress.records)
-  @model.set_draft("")
+  @model.leave()
   @expect_after("")
 }
 
@@ -169,6 +170,7 @@ type Action =
   | up
   | hint
   | restart
+  | undo_restart
   | page_up
   | page_down
   | quit_and_start
@@ -193,6 +195,10 @@ fn Match.act(edit self, action: Action) {
       @model.restart()
       @expect_after("\x12")
     }
+    :undo_restart => {
+      @model.undo_restart()
+      @expect_after("\x15")
+    }
     :page_up => @go_to(@number - 1, "\x1b[5~")
     :page_down => @go_to(@number + 1, "\x1b[6~")
     :quit_and_start => @quit_and_start()
@@ -211,6 +217,18 @@ test "whatever is pressed, the screen shows what the model does" (
   for action in actions { game.act(action) }
 }
 
+// Generated runs seldom have a word, a restart and an undo in that order.
+test "whatever is pressed between a restart and its undo, the screen shows what the model does" (
+  before: Action,
+  between: (Action, Action),
+) {
+  set_time_limit(120s)
+  var game = Match.new(1, :usual)
+  for action in [Action.fitting_word(0), before, :restart, between.0, between.1, :undo_restart] {
+    game.act(action)
+  }
+}
+
 // Generated runs are short and stay in the first gardens, so this one goes deep in every stage.
 test "the screen shows what the model does, after wrong turns and all the way to a win" {
   set_time_limit(120s)
@@ -226,6 +244,9 @@ test "the screen shows what the model does, after wrong turns and all the way to
     :down,
     :space,
     :hint,
+    :restart,
+    :letter(0),
+    :undo_restart,
     :enter,
     :quit_and_start,
     :page_up,

@@ -103,7 +103,8 @@ test "the offer to undo a restart isn't saved" with scenarios {
     _ = press(first, "wheel ", "9 squares left")
     _ = press(first, "\x12", "14 squares left")
     expect not quit(first)
-    expect press(start(), "\x15a", "> A_").contains("14 squares left")
+    shown = press(start(), "\x15a", "> A_")
+    expect shown.contains("14 squares left") and not shown.contains("Ctrl-U")
   })
 }
 
@@ -112,7 +113,7 @@ test "a worm that Ctrl-U brings back is saved at once, with its hint" with scena
     (hint, note) = each(("", "No hint yet"), ("?", "This try has had a hint"))
     first = start("22")
     _ = press(first, "{hint}pod leafy vine ", "3 words used")
-    _ = press(first, "\x12", "0 words used")
+    expect press(first, "\x12", "Ctrl-U").contains("0 words used")
     _ = press(first, "\x15", "3 words used")
     first.signal(:kill)
 

@@ -21,6 +21,9 @@ const page_columns = 76
 // are below it.
 const rows_around_garden = 7
 
+// This shares the draft's row, since the largest gardens have no row to spare.
+const undo_offer = "Ctrl-U brings back the worm that you cleared"
+
 const flower_beat = 50ms
 
 // A save that failed is tried again this often.
@@ -225,6 +228,10 @@ fn page(app: App) -> Frame {
 
   below = garden.rows + 2
   frame.put_row(1, below, if app.visit.game.is_won() { reward(app.visit) } else { prompt(app) })
+  if app.cleared is not none {
+    frame.put(page_columns - undo_offer.size, below, undo_offer, yellow)
+  }
+
   frame.put_row(1, below + 1, [status_line(status_of(app))])
   frame.put_row(1, below + 2, bank_view.legend())
   frame.put(

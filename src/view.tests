@@ -51,13 +51,22 @@ test "Backspace may arrive as Ctrl-H" {
 
 test "keys that aren't letters type nothing" { expect screen_after("a1é-b") == screen_after("ab") }
 
+const offer = "Ctrl-U brings back the worm that you cleared"
+
+// Returns the screen after these keys, which has to show the offer, with the offer taken out.
+fn screen_behind_offer(keys: Str, number: Number = 1) -> Text {
+  (before, some(after)) = screen_after(keys, number).cut_text(offer) else panic("there's no offer")
+  "{before.trim_end()}{after}"
+}
+
 test "Backspace erases a letter, Esc the whole word, and Ctrl-R the whole worm" {
   expect screen_after("ab\x7f") == screen_after("a")
-  expect screen_after(each("ab\x1b", "wheel\rcurly\rne\x12", "\x7f", "\r")) == screen_after("")
+  expect screen_after(each("ab\x1b", "ne\x12", "\x7f", "\r")) == screen_after("")
+  expect screen_behind_offer("wheel\rcurly\rne\x12") == screen_after("")
 }
 
 test "Ctrl-R stays in the same garden" {
-  expect screen_after("ice\rri\x12", 2) == screen_after("", 2)
+  expect screen_behind_offer("ice\rri\x12", 2) == screen_after("", 2)
 }
 
 test "Backspace takes the last word back to be edited" {
@@ -302,10 +311,10 @@ const undo = "\x15"
 
 test "Ctrl-U brings back the worm that Ctrl-R cleared, and it can still win three stars" {
   var player = Player.new(1)
-  expect player.press("wheel curly {restart}").contains("14 squares left")
+  expect player.press("wheel curly {restart}").contains(each("14 squares left", offer))
   back = player.press(undo)
   expect back.contains(each("   4 squares left", "2 words used"))
-  expect back == screen_after("wheel curly ")
+  expect back == screen_after("wheel curly ") and not back.contains("Ctrl-U")
   expect player.press("neat ").contains("You won 3 stars!")
 }
 
@@ -359,6 +368,16 @@ test "a worm that filled its garden comes back full" {
 test "with nothing on offer, Ctrl-U leaves the letters, a refusal or a hint alone" {
   keys = each("", "wheel cu", "zzz ", "?", "wh{restart}cu", "wheel \x7f{restart}")
   expect screen_after(keys + undo) == screen_after(keys)
+}
+
+test "the offer hides nothing, even in the largest garden with the longest draft" {
+  keys = each("", "a".repeat(30), "zzz ")
+  shown = screen_behind_offer("pod leafy vine {restart}{keys}", 22)
+  expect shown == screen_after(keys, 22) and shown.contains(each("Word bank", "Ctrl-Q quit"))
+}
+
+test "the map doesn't name Ctrl-U" {
+  expect screen_after("wheel {restart}{open_map}") == screen_after(open_map)
 }
 
 test "undoing a restart doesn't make a hint free, whether it came before or after" {
