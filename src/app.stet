@@ -65,6 +65,13 @@ pub type App {
   claim if @notice is some(:hint(hint)) { leads_to_a_win(hint, @visit.game) }
   // In a full garden Enter moves on, so there's no draft for it to drop, or notice to hide the win.
   claim if @visit.game.is_won() { @draft.is_empty() and @notice is none }
+  // The worm on offer is this garden's, and there's no other here for it to replace.
+  claim if @cleared is some(cleared) {
+    cleared.game.worm.garden == @visit.game.worm.garden
+      and cleared.game.bank == @visit.game.bank
+      and not cleared.game.played.is_empty()
+      and @visit.game.played.is_empty()
+  }
 
 pub spec fn App.garden(self, number: Number) -> Waiting {
   if number == @number {
@@ -95,6 +102,8 @@ pub fn App.new(number: Number, records: Map<Number, Record> = Map()) -> App {
   claim every other: Number {
     other == number or result.garden(other) == :recorded(records.get(other) else Record.blank())
   }
+
+  claim result.cleared is none
 
   var put_aside = Map<Number, Waiting>()
   for other, record in records {
@@ -266,7 +275,22 @@ pub fn App.restart(edit self) {
   @visit.restart()
 }
 
+// The worm that was on offer is back in the same garden, and nothing is typed or being said.
+pub spec fn undoes_restart(before: App, after: App) -> Bool {
+  before.cleared is some(cleared)
+    and after.number == before.number
+    and after.visit.game == cleared.game
+    and after.draft.is_empty()
+    and after.notice is none
+}
+
 pub fn App.undo_restart(edit self) {
+  claim if old @cleared is none {
+    identical(self, old self)
+  } else {
+    undoes_restart(old self, self)
+  }
+
   cleared = @cleared.take() else return
   @clear_draft()
   @visit.bring_back(cleared)

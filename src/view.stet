@@ -1,7 +1,7 @@
 // What the screen shows, and what each key does.
 import extra/term_ui as ui
 import extra/tui { Event, Frame, Run, Style }
-import ./app { App, erases, keeps_gardens, keeps_worms, plays_draft, restarts }
+import ./app { App, erases, keeps_gardens, keeps_worms, plays_draft, restarts, undoes_restart }
 import ./bank_view
 import ./board
 import ./game { Refusal }
@@ -39,8 +39,9 @@ const green = Style { color: :green, bold: true }
 // This runs again after every key or timer, so change the state only inside a handler. `save`
 // returns whether it succeeded.
 pub fn show(edit app: App, save: fn(take Progress) -> Bool) {
-  // Neither drawing nor the passing of time changes a worm, a hint or a star.
+  // Neither drawing nor the passing of time changes a worm, a hint, a star or what's on offer.
   claim if handle_key never called { app.visit == old app.visit and keeps_gardens(old app, app) }
+  claim if handle_key never called { app.cleared == old app.cleared }
 
   // A key is saved before it's drawn, so a hint can't be seen and then forgotten.
   ui.intercept_keys(event => {
@@ -65,6 +66,8 @@ fn handle_key(edit app: App, event: Event) -> Bool {
   spec is_play_key = is_in_garden and (is_enter or event is :key(:char(' '), _))
   spec is_erase_key = is_in_garden and event is :key(:backspace, _) | :key(:char('h'), :ctrl)
   spec is_restart_key = is_in_garden and event is :key(:char('r'), :ctrl)
+  spec is_ctrl_u = event is :key(:char('u'), :ctrl)
+  spec is_undo_key = is_in_garden and is_ctrl_u and old app.cleared is not none
   spec is_move_key = event is :key(:page_up | :page_down, _) or (is_enter and not is_in_garden)
   spec is_hint_key =
     is_in_garden and event is :key(:char('?'), _) and not (old app.visit.game).is_won()
@@ -77,10 +80,13 @@ fn handle_key(edit app: App, event: Event) -> Bool {
 
   claim if is_erase_key { erases(old app, app) }
   claim if is_restart_key { restarts(old app, app) }
+  claim if is_undo_key { undoes_restart(old app, app) }
+  claim if is_ctrl_u and not is_undo_key { identical(app, old app) }
   claim if is_move_key or app.number != old app.number { keeps_worms(old app, app) }
   claim is_play_key
     or is_erase_key
     or is_restart_key
+    or is_undo_key
     or is_move_key
     or app.visit.game == old app.visit.game
 
@@ -101,24 +107,43 @@ fn handle_key(edit app: App, event: Event) -> Bool {
 
   claim if event is :key(:escape, _) { app.selected is none }
 
+  // The offer is of just what Ctrl-R cleared. It lasts until it's used, a word is accepted or I
+  // leave the garden.
+  claim if is_restart_key and not (old app.visit.game.played).is_empty() {
+    app.cleared == old app.visit
+  } else if is_undo_key or has_grown(old app, app) or app.number != old app.number {
+    app.cleared is none
+  } else {
+    app.cleared == old app.cleared
+  }
+
+  // Ctrl-U never costs me a worm, and never makes one worth more stars than it was.
+  claim if is_ctrl_u and not (old app.visit.game.played).is_empty() { app.visit == old app.visit }
+  claim if is_undo_key and old app.cleared is some(cleared) {
+    earned(app.visit.game, app.visit.had_hint) <= earned(cleared.game, cleared.had_hint)
+  }
+
   // No star is ever lost.
   claim every number: Number { app.best_in(number) >= (old app).best_in(number) }
 
   // A best only changes when a word is played, to what that has earned if it's more.
   claim every number: Number {
     app.best_in(number)
-      == if number == app.number and has_grown(old app, app) {
+      == if number == app.number and has_grown(old app, app) and not is_undo_key {
         max((old app).best_in(number), earned(app.visit.game, app.visit.had_hint))
       } else {
         (old app).best_in(number)
       }
   }
 
-  // Only a hint that's given marks a try, and only Ctrl-R in that garden clears the mark.
+  // Only a hint that's given marks a try, or a worm that comes back from a try that had one. Only
+  // Ctrl-R in that garden clears the mark.
   claim every number: Number {
     app.had_hint_in(number)
       == if number == old app.number and (is_restart_key or is_hint_key) {
         is_hint_key
+      } else if number == old app.number and is_undo_key and old app.cleared is some(cleared) {
+        (old app).had_hint_in(number) or cleared.had_hint
       } else {
         (old app).had_hint_in(number)
       }

@@ -138,6 +138,8 @@ pub fn Visit.restart(edit self) {
 
 // The worm brings its try's hint back with it, or a restart and an undo would make a hint free.
 pub fn Visit.bring_back(edit self, cleared: Visit) {
+  proved require cleared.game.worm.garden == @game.worm.garden, cleared.game.bank == @game.bank
+
   @game = cleared.game
   @had_hint = @had_hint or cleared.had_hint
 }
