@@ -1,5 +1,5 @@
 // Plays the highest-numbered garden to a win in the built program, PROGRAM, on a terminal of its
-// own, with 1,000 other gardens saved.
+// own, with 1,000 other gardens saved. Then it restarts the garden, and undoes that.
 import exec
 import io
 import net
@@ -71,6 +71,10 @@ fn main() {
   if Clock.monotonic() - began > 10s { panic("it was slow to start") }
   follow_hints(terminal, edit screen)
   _ = wait_until(terminal, edit screen, text => text.contains("✿"))
+  terminal.add("\x12".bytes)
+  _ = wait_until(terminal, edit screen, text => text.contains("Ctrl-U") and not text.contains(full))
+  terminal.add("\x15".bytes)
+  _ = wait_until(terminal, edit screen, text => text.contains(full) and not text.contains("Ctrl-U"))
   terminal.add("\x07".bytes)
   _ = wait_until(terminal, edit screen, text => text.contains("Total: 2,002 stars"))
   terminal.add("\x11".bytes)
