@@ -57,43 +57,51 @@ a save, the program names it, leaves it alone and exits with 1.
 
 ## What's proved, checked and tested
 
-Proved, for every garden and every word:
-- The worm has one square for each letter of the bank words played, and each letter steers it as
-  described above.
-- It never crosses itself, a stone or the fence, and covers a fixed letter only with that letter.
-- Enter or Space accepts a typed word exactly when it's in the bank and fits, even if it was played
-  before. A refused word leaves the worm as it was. In a garden, only those two keys, Backspace,
-  Ctrl-R, Ctrl-U, Page Up and Page Down can change the worm.
-- Backspace erases one letter, or takes back one word. Ctrl-R starts again with the same garden and
-  bank. Changing gardens loses no worm, and Enter goes to the next garden whenever that's offered.
-- A worm that Ctrl-R clears is on offer until you use Ctrl-U, have a word accepted or go to another
-  garden, and no other key or timer ends that. Nothing is on offer at the start.
-- Ctrl-U brings back exactly that worm, in the same garden, and clears what's typed. It never
-  replaces another worm, or makes one worth more stars. With no offer, or on the map, it changes
-  nothing.
-- The ghost follows the whole typed word, up to the first thing in its way. Its squares are the ones
-  that are drawn for it, and an accepted word grows the worm into just those.
-- The garden is won exactly when every square but the stones is covered.
-- Every garden that you're given can be filled with its bank's words. A garden is built with its
-  burrow by the fence, facing inward.
-- The message that's chosen for the status line is true: why a word was refused, what's in the
-  ghost's way, which letter is fixed there, that a word fits, that none does, or that you've won.
-- A hint names a bank word that fits, or no more words to take back than you've played. Once you've
-  followed it, the garden can still be filled. That holds for as long as the hint is shown.
-- Some way of filling the garden has the fewest words, and none has fewer. A win's stars are the ones
-  described above, so a try that had a hint never gets three.
-- A hint is only shown in a try that's marked as having had one. Only ? in a garden that isn't full
-  marks a try, or Ctrl-U with a worm whose try was marked. Only Ctrl-R in that garden clears the
-  mark.
-- No key lowers any garden's best. It only rises when a word is played there, to what that earned.
-- A key only changes the garden that you're in, and on the map not even that. Enter goes to the
-  selected garden, and Esc keeps your typed letters.
-- The progress that's made for saving has your place, and every garden's words, hint and best. A
-  saved worm is grown again up to its first word that isn't in the bank or doesn't fit, and keeps its
-  hint and its best. Given the same garden and bank, a worm that was saved comes back exactly.
+These are proved for every garden and every word.
 
-The proofs are about calls that return, so they don't say that a search finishes or that nothing
-panics. They begin at a key that has been read, and end before the cells of the screen and the file.
+The worm:
+- It has one square for each letter of the bank words played, and each letter steers it as described
+  above.
+- It never crosses itself, a stone or the fence, and covers a fixed letter only with that letter.
+- The ghost follows the whole typed word, up to the first thing in its way. An accepted word grows
+  the worm into just the squares that the ghost shaded.
+- The garden is won exactly when every square but the stones is covered.
+- Every garden can be filled with its bank's words. The worm starts by the fence, facing inward.
+
+The keys:
+- Enter or Space accepts a typed word exactly when it's in the bank and fits, even if it was played
+  before. A refused word leaves the worm as it was.
+- Backspace erases one letter, or takes back one word. Ctrl-R starts again with the same garden and
+  bank.
+- After Ctrl-R clears a worm, Ctrl-U brings back exactly that worm, in the same garden, and clears
+  what's typed. It never replaces another worm, or makes one worth more stars.
+- That offer lasts until you use it, have a word accepted, go to another garden or quit. With no
+  offer, or on the map, Ctrl-U changes nothing.
+- No other key changes a worm, and no key changes one in another garden.
+- Changing gardens loses no worm. When the screen offers the next garden, Enter goes there.
+- On the map, no key changes a worm. Enter goes to the selected garden, and Esc returns with your
+  typed letters as they were.
+
+Hints, messages and stars:
+- The line under your typing tells the truth: why a word was refused, what's in the ghost's way,
+  that a word fits, that none does, or that you've won.
+- A hint names a bank word that fits, or a number of your words to take back. Follow it while it's
+  shown, and the garden can still be filled.
+- A hint that you see always counts against that try, until you press Ctrl-R in that garden. Ctrl-U
+  brings a worm's hint back with it. Nothing else counts as a hint, not even ? in a full garden.
+- A garden's "fewest" is right: that many words can fill it, and no fewer can.
+- A win earns just the stars described above, so a try that had a hint never gets three.
+- No key lowers a garden's best. It only rises when you win there, to what that win earned.
+
+Saving:
+- What the game asks to have saved is complete: your place, and each garden's words, hint and best.
+- A saved garden keeps its hint and its best, and its worm is grown again up to the first word that
+  isn't in the bank or doesn't fit. So the worm comes back exactly, if the garden and bank are the
+  same as before. That you get the same ones is only tested.
+
+The proofs cover the game's decisions. Getting your keys to the game, drawing the screen, and writing
+and reading the save file are only tested. Nor is it proved that a search finishes, or that the
+program never crashes.
 
 Checked every time that a garden is built: its known solution is played through, and has to fill it.
 
