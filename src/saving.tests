@@ -2,7 +2,8 @@
 import unix
 import extra/tui
 import server/scenarios {
-  HostProcess, becomes_true, main_host, read_file, run_command, start_command, write_file,
+  HostProcess, becomes_true, main_host, read_file, remove_file, run_command, start_command,
+  write_file,
 }
 import ./main
 
@@ -196,6 +197,51 @@ test "a file that someone else writes meanwhile is left alone" with scenarios {
     write_file(save, "hello")
     _ = press(game, "wheel ", "Not saved")
     expect quit(game) and read_file(save) == "hello"
+  })
+}
+
+fn start_with_stars_and_a_worm() -> HostProcess {
+  game = start()
+  _ = press(game, "wheel curly neat \rbeet quail ", "Garden 2   8 squares left")
+  game
+}
+
+test "a deleted file is written again, with no key or as I quit" with scenarios {
+  at_home(() => {
+    game = start_with_stars_and_a_worm()
+    before = read_file(save)
+    remove_file(save)
+    expect becomes_true(2s, () => read_file(save) == before)
+    remove_file(save)
+    expect not quit(game)
+
+    next = start()
+    expect screen(next).contains("Garden 2   8 squares left")
+    _ = press(next, "\x07", "Total: 3 stars")
+  })
+}
+
+test "I'm told of an overwritten file, with no key or as I quit" with scenarios {
+  at_home(() => {
+    game = start_with_stars_and_a_worm()
+    write_file(save, "hello")
+    if each(true, false) {
+      expect becomes_true(2s, () => screen(game).contains("Not saved"))
+    }
+
+    expect quit(game) and game.terminal_output().contains("run: wriggle 2")
+    expect read_file(save) == "hello"
+  })
+}
+
+test "leaving garden 1 says how to come back, if the file is gone and can't be written again"
+    with scenarios {
+  at_home(() => {
+    game = start()
+    _ = press(game, "wheel curly neat ", "You won 3 stars!")
+    remove_file(save)
+    main_host().edit_disk(disk => disk.free_bytes = 0)
+    expect quit(game) and game.terminal_output().contains("run: wriggle 1")
   })
 }
 
