@@ -245,6 +245,74 @@ test "leaving garden 1 says how to come back, if the file is gone and can't be w
   })
 }
 
+// What another program may do to the file during play.
+type Meddling = nothing | delete | overwrite | replace_with_copy
+
+table Move | keys: Str {
+  rest     | ""
+  letter   | "a\x7f"
+  word     | "wheel "
+  restart  | "\x12"
+  hint     | "?"
+  next     | "\x1b[6~"
+}
+
+// `change` is what something else has left in the file, if that differs from the game's last save.
+data Meddled { change: Text? = none }
+
+// A twin of the game gets the same keys, and nothing meddles with its file, so that one always has
+// what should be saved.
+fn twin_save() -> Text { read_file("twin") else panic("nothing deletes it") }
+
+fn Meddled.meddle(edit self, meddling: Meddling) {
+  match meddling {
+    :nothing => {}
+    :delete => {
+      remove_file(save)
+      @change = none
+    }
+    :overwrite => {
+      write_file(save, "hello")
+      @change = "hello"
+    }
+    :replace_with_copy => replace_save(read_file(save) else panic("it has been written again"))
+  }
+}
+
+// Another file takes the save's name, as it does after `mv`.
+fn replace_save(contents: Str) {
+  remove_file(save)
+  write_file(save, contents)
+}
+
+fn Meddled.expect_truth(self, says_not_saved: Bool) {
+  expect says_not_saved == (@change is not none)
+  expect read_file(save) == (@change else twin_save())
+}
+
+type Rounds = List<(Meddling, Move)> where it.size <= 6
+
+test "whatever happens to the file, either it has my progress, or it's left alone and I'm told" (
+  rounds: Rounds,
+  before_quitting: Meddling,
+) with scenarios {
+  set_time_limit(120s)
+  at_home(() => {
+    (game, twin) = (start(), start("--save twin"))
+    var play = Meddled {}
+    for (meddling, move) in rounds {
+      play.meddle(meddling)
+      game.type_text(move.keys)
+      twin.type_text(move.keys)
+      scenarios.wait(2s)
+      play.expect_truth(screen(game).contains("Not saved"))
+    }
+
+    play.meddle(before_quitting)
+    play.expect_truth(quit(game))
+  })
+}
+
 test "a second copy reads the file, and never saves" with scenarios {
   at_home(() => {
     first = start()
