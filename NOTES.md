@@ -1,10 +1,7 @@
 # Notes
 
 ## Open questions about the spec
-- **What becomes of a hint when a restart is undone?** The ticket doesn't say. By rule 8, the hint of
-  the worm's own try comes back with it. Here a hint that was taken since the last Ctrl-R counts
-  too, since only Ctrl-R clears one. So a full worm that won three stars shows two after Ctrl-R, ?
-  and Ctrl-U, though the garden's best stays at three.
+None.
 
 ## Rules that must always hold
 1. The worm grows one square for each letter: straight ahead for a vowel, to its left for a
@@ -22,6 +19,8 @@
 10. Ctrl-U brings back exactly the words that Ctrl-R cleared, in the garden that it cleared them
     from.
 11. When nothing is on offer, Ctrl-U changes nothing.
+12. When I quit, either the file holds all my stars and worms, or I've been told that it doesn't, on
+    the screen or as I leave.
 
 ## Other rules
 - Y is a consonant. A letter turns the worm before it grows. A word may be used again.
@@ -45,8 +44,8 @@
   a key that leaves me in the same garden, such as Page Up in garden 1.
 - The garden's screen names Ctrl-U just while it's on offer. On the map it does nothing.
 - Ctrl-U clears what's typed, and any hint or refusal that's showing. The try then counts as having
-  had a hint if it had one already, or if the worm's own try did. A full worm comes back full, but
-  that isn't another win, so the best stays as it is.
+  had a hint if the worm's own try did, or if one was taken since the last Ctrl-R. A full worm comes
+  back full, but that isn't another win, so the best stays as it is.
 - The garden that I'm in, every worm, each try's hint and each garden's best are saved as I play.
   Typed letters and the offer of Ctrl-U aren't.
 - A file that isn't a save is left untouched, and the program exits with 1. An empty file isn't one.
@@ -54,7 +53,8 @@
   tried again every second. A missing folder isn't created.
 - A second copy on the same file never saves, even after the first has quit. Two that start at the
   same moment may settle it either way, but only one saves.
-- A file that something else changes during play is left alone, and the screen says "Not saved".
+- The file is checked at each key, every second and as I leave. A changed one is left alone until
+  it's deleted or changed back, and then saving goes on.
 - A saved worm is cut just before its first word that isn't in the bank or doesn't fit. The stars
   stay.
 - The map goes by what was saved until a garden is entered, even if its worm will then be cut.
@@ -62,6 +62,7 @@
   stops there. Enter on the garden that I'm in keeps what's typed, as Esc does.
 - A window that's too small shows the size that's needed, and the keys still work.
 - Leaving prints the command to come back only if my place wasn't saved. It's left out in garden 1
-  if there's no save file, since that's where I'd start anyway. It doesn't repeat `--save FILE`.
+  if there's no save file and the screen has said "Not saved" from the start, since that's where I'd
+  start anyway. It doesn't repeat `--save FILE`.
 - Changing the word list, the stages or the search changes which garden each number gives, and so
   cuts the worms that are saved.

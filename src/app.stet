@@ -51,7 +51,7 @@ pub type App {
   pub readonly flowers: Size = 0,
   // The garden that's selected on the map, while that's open.
   pub readonly selected: Number? = none,
-  // This is false while the save file is behind.
+  // This is false while the save file doesn't hold the player's progress.
   pub is_saved: Bool = true,
   // The worms and stars in other gardens, which wait there until the player comes back.
   put_aside: Map<Number, Waiting>,

@@ -24,6 +24,8 @@ pub type SaveFile {
   ours: List<List<u8>> = [],
   // What the last write saved, unless it failed.
   saved: Progress? = none,
+  // Some write has worked in this run.
+  pub readonly has_saved: Bool = false,
 }
 
 // The file is there, but it can't be read as a save.
@@ -81,23 +83,32 @@ fn SaveFile.lock_latest(edit self, path: Path) {
 
 pub fn SaveFile.nowhere() -> SaveFile { SaveFile {} }
 
-// Writes the progress if it has changed, and returns whether it's saved.
+// Returns whether the file holds the progress, having written it if need be. It looks at the file
+// every time, since anything may have happened to it.
 pub fn SaveFile.keep(edit self, take progress: Progress) -> Bool {
-  if @saved == progress { return true }
-
-  @saved = none
   path = @path else return false
   if @is_second { return false }
-  @replace(path, json.encode(progress).into_bytes()) catch _ { return false }
+  found = @look(path) catch _ { return false }
+  if found.bytes is not none and @saved == progress { return true }
+
+  @saved = none
+  @replace(path, found, json.encode(progress).into_bytes()) catch _ { return false }
   @saved = progress
   true
 }
 
-// Leaves alone a file that someone else has written, since it may have stars that we don't.
-fn SaveFile.replace(edit self, path: Path, contents: [u8]) {
+// Fails for a file that someone else has written, since it may have stars that we don't.
+fn SaveFile.look(self, path: Path) -> file_changes.Snapshot {
+  // Reading a named pipe would never end.
+  if io.stat(path) is some(stat) and stat.kind != :file { fail io.error(path, :not_file) }
+
   found = file_changes.snapshot(path)
+  if found.bytes is some(bytes) and not @ours.has(bytes) { fail io.error(path, :changed) }
+  found
+}
+
+fn SaveFile.replace(edit self, path: Path, found: file_changes.Snapshot, contents: [u8]) {
   if found.bytes is some(bytes) {
-    if not @ours.has(bytes) { fail io.error(path, :changed) }
     @lock_latest(path)
     if @is_second { fail io.error(path, :busy) }
     @ours = [bytes, contents]
@@ -106,6 +117,7 @@ fn SaveFile.replace(edit self, path: Path, contents: [u8]) {
   }
 
   found.replace_if_unchanged(path, contents)
+  @has_saved = true
   @lock_latest(path)
 }
 

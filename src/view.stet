@@ -26,7 +26,7 @@ const undo_offer = "Ctrl-U brings back the worm that you cleared"
 
 const flower_beat = 50ms
 
-// A save that failed is tried again this often.
+// With no key pressed, the save file is checked this often, and written if it is gone or behind.
 const save_beat = 1s
 
 const plain = Style {}
@@ -50,7 +50,7 @@ pub fn show(edit app: App, save: fn(take Progress) -> Bool) {
     is_handled
   })
 
-  if not app.is_saved and ui.every("save", save_beat) { app.is_saved = save(app.progress()) }
+  if ui.every("save", save_beat) { app.is_saved = save(app.progress()) }
   if app.is_flowering() and ui.every("flowers", flower_beat) { app.add_flower() }
   ui.canvas((edit screen) => draw(edit screen, app))
 }

@@ -236,7 +236,7 @@ test "flowers come up after a win, and go when a word is taken back" {
     expect player.press("").contains("✿")
   }
 
-  expect player.session.next_timeout() is none
+  expect player.session.next_timeout() == save_beat
   expect player.press("\x7f") == screen_after("wheel curly neat").replace("☆☆☆", "★★★")
 }
 
