@@ -245,6 +245,28 @@ test "leaving garden 1 says how to come back, if the file is gone and can't be w
   })
 }
 
+fn saved_text() -> Text { read_file(save) else panic("there's no save") }
+
+// Another file takes the save's name, as it does after `mv`.
+fn replace_save(contents: Str) {
+  remove_file(save)
+  write_file(save, contents)
+}
+
+test "a backup that's put back is left alone, though it's just one save old" with scenarios {
+  at_home(() => {
+    game = start()
+    _ = press(game, "wheel curly ", "   4 squares left")
+    backup = saved_text()
+    _ = press(game, "\x12", "14 squares left")
+    replace_save(backup)
+    scenarios.wait(each(0s, 2s))
+    expect press(game, "\x1b[6~", "Garden 2").contains("Not saved")
+    expect quit(game) and read_file(save) == backup
+    expect screen(start()).contains("Garden 1   4 squares left")
+  })
+}
+
 // What another program may do to the file during play.
 type Meddling = nothing | delete | overwrite | replace_with_copy
 
@@ -275,14 +297,8 @@ fn Meddled.meddle(edit self, meddling: Meddling) {
       write_file(save, "hello")
       @change = "hello"
     }
-    :replace_with_copy => replace_save(read_file(save) else panic("it has been written again"))
+    :replace_with_copy => replace_save(saved_text())
   }
-}
-
-// Another file takes the save's name, as it does after `mv`.
-fn replace_save(contents: Str) {
-  remove_file(save)
-  write_file(save, contents)
 }
 
 fn Meddled.expect_truth(self, says_not_saved: Bool) {
