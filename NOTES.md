@@ -21,6 +21,7 @@ None.
 11. When nothing is on offer, Ctrl-U changes nothing.
 12. When I quit, either the file holds all my stars and worms, or I've been told that it doesn't, on
     the screen or as I leave.
+13. The game never writes over a change that something else made to the file.
 
 ## Other rules
 - Y is a consonant. A letter turns the worm before it grows. A word may be used again.

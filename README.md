@@ -42,8 +42,9 @@ while the file can't be written, or if another copy of the program had it first.
 a save, the program names it, leaves it alone and exits with 1.
 
 If the file is deleted during play, it's written again in full. If something else changes it, it's
-left alone, and the screen says "Not saved". Either happens within two seconds, or as you quit. If
-the program prints a command to come back as you leave, your progress wasn't saved.
+left alone, and the screen says "Not saved". Either happens within two seconds, or as you quit. An
+earlier save that's put back is a change, and a file with identical contents isn't. If the program
+prints a command to come back as you leave, your progress wasn't saved.
 
 | Key | What it does |
 |-|-|

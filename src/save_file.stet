@@ -19,9 +19,10 @@ pub type SaveFile {
   // Another copy had the file, so this one never saves.
   is_second: Bool = false,
   locked: io.File? = none,
-  // What the file may hold and still be ours to replace. There can be two, since a write that fails
-  // may yet have gone through.
-  ours: List<List<u8>> = [],
+  // What we last wrote, or else read at the start. Anything else in the file is someone else's.
+  ours: List<u8>? = none,
+  // A write that fails may yet have gone through. This has its contents until we've seen which.
+  attempted: List<u8>? = none,
   // What the last write saved, unless it failed.
   saved: Progress? = none,
   // Some write has worked in this run.
@@ -43,7 +44,7 @@ pub fn open(path: Path) -> (SaveFile, Progress) {
   contents = io.read(path) catch e { fail Unreadable { name, why: "{e.reason}" } }
   progress = json.decode_saved<Progress>(contents) catch e { fail Unreadable { name, why: "{e}" } }
 
-  var save_file = SaveFile { path, ours: [contents] }
+  var save_file = SaveFile { path, ours: contents }
   save_file.lock_at_start(path) catch _ {}  // Each save tries again, and fails if it can't.
   (save_file, progress)
 }
@@ -98,26 +99,30 @@ pub fn SaveFile.keep(edit self, take progress: Progress) -> Bool {
 }
 
 // Fails for a file that someone else has written, since it may have stars that we don't.
-fn SaveFile.look(self, path: Path) -> file_changes.Snapshot {
+fn SaveFile.look(edit self, path: Path) -> file_changes.Snapshot {
   // Reading a named pipe would never end.
   if io.stat(path) is some(stat) and stat.kind != :file { fail io.error(path, :not_file) }
 
   found = file_changes.snapshot(path)
-  if found.bytes is some(bytes) and not @ours.has(bytes) { fail io.error(path, :changed) }
+  if @attempted.take() is some(contents) and found.bytes == contents { @ours = contents }
+  if found.bytes is not none and found.bytes != @ours { fail io.error(path, :changed) }
   found
 }
 
 fn SaveFile.replace(edit self, path: Path, found: file_changes.Snapshot, contents: [u8]) {
-  if found.bytes is some(bytes) {
+  if found.bytes is not none {
     @lock_latest(path)
     if @is_second { fail io.error(path, :busy) }
-    @ours = [bytes, contents]
-  } else {
-    @ours = [contents]
   }
 
-  found.replace_if_unchanged(path, contents)
-  @has_saved = true
+  found.replace_if_unchanged(path, contents) catch e {
+    // Look at once, or a backup that's put back before the next try would pass for our own.
+    @attempted = contents
+    _ = @look(path)
+    fail e
+  }
+
+  (@ours, @has_saved) = (contents, true)
   @lock_latest(path)
 }
 
