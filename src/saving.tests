@@ -396,3 +396,40 @@ test "a kill or a power cut in the middle of play loses no more than the last ke
     expect not shown.contains("Not saved")
   })
 }
+
+test "a second copy doesn't take over from a first whose file was replaced by an identical one"
+    with scenarios {
+  at_home(() => {
+    first = start()
+    _ = press(first, "wheel curly ", "   4 squares left")
+    replace_save(saved_text())
+    scenarios.wait(2s)
+
+    second = start("2")
+    expect screen(second).contains("Not saved") and not screen(first).contains("Not saved")
+    expect quit(second)
+    _ = press(first, "neat ", "You won 3 stars!")
+    expect not quit(first)
+    expect screen(start()).contains(each("Garden 1   0 squares left", "Best ★★★"))
+  })
+}
+
+test "a second copy doesn't take over from a first that's saving to a slow disk" with scenarios {
+  at_home(() => {
+    first = start()
+    _ = press(first, "wheel curly neat", "That fits.")
+    scenarios.set_disk_fault(:slow(300ms))
+    first.type_text(" ")
+    scenarios.wait(360ms)
+
+    second = start()
+    expect screen(second).contains("Not saved")
+    _ = press(first, "\rbeet ", "13 squares left")
+    _ = press(second, "\x12wheel ", "9 squares left")
+    expect not quit(first) and quit(second)
+
+    last = start()
+    expect screen(last).contains("Garden 2   13 squares left")
+    expect press(last, "\x1b[5~", "Garden 1   0 squares left").contains("Best ★★★")
+  })
+}
