@@ -433,3 +433,67 @@ test "a second copy doesn't take over from a first that's saving to a slow disk"
     expect press(last, "\x1b[5~", "Garden 1   0 squares left").contains("Best ★★★")
   })
 }
+
+// Plays in both copies, quits them, and looks at what was saved.
+fn expect_only_the_first_saves(first: HostProcess, second: HostProcess) {
+  _ = press(first, "\x12wheel ", "9 squares left")
+  _ = press(second, "?", "Hint: ")
+  expect screen(second).contains("Not saved") and not screen(first).contains("Not saved")
+  expect not quit(first) and quit(second)
+  expect saved_text().contains(`"words":["WHEEL"],"is_full":false,"had_hint":false`)
+}
+
+test "the first copy keeps saving, at whatever moment of a slow save the second starts"
+    with scenarios {
+  set_time_limit(120s)
+  at_home(() => {
+    is_first_save = each(true, false)
+    first = start_command("", has_terminal: true)
+    if not is_first_save { _ = press(first, "", "Word bank") }
+    scenarios.set_disk_fault(:slow(300ms))
+    if not is_first_save { first.type_text("jar ") }
+    scenarios.wait(30ms + 110ms * each(0..6))
+    expect_only_the_first_saves(first, start())
+  })
+}
+
+test "the first copy keeps saving, whatever took the file's place two seconds before the second"
+    with scenarios {
+  at_home(() => {
+    first = start()
+    _ = press(first, "jar ", "1 word used")
+    latest = saved_text()
+    match each(none, latest, `{"garden":2,"records":[]}`) {
+      none => remove_file(save)
+      some(contents) => replace_save(contents)
+    }
+
+    scenarios.wait(2s)
+    second = start()
+    write_file(save, latest)
+    expect_only_the_first_saves(first, second)
+  })
+}
+
+test "where there's no telling which copy was first, neither overwrites the other" with scenarios {
+  set_time_limit(120s)
+  at_home(() => {
+    meddling = each(Meddling.nothing, :delete, :replace_with_copy)
+    main_host().edit_disk(disk => disk.has_flock = meddling is not :nothing)
+    first = start()
+    _ = press(first, "wheel ", "9 squares left")
+    var play = Meddled {}
+    play.meddle(meddling)
+    second = start()
+
+    // They play at the same moment, and just one of them has its words saved.
+    scenarios.set_disk_fault(:slow(300ms))
+    first.type_text("curly ")
+    second.type_text("\x12jar ")
+    scenarios.wait(5s)
+    is_saved = [first, second].map(game => not screen(game).contains("Not saved"))
+    expect is_saved == ["CURLY", "JAR"].map(word => saved_text().contains(word))
+    expect is_saved.count(is_true => is_true) == 1
+    expect [first, second].map(game => not quit(game)) == is_saved
+  })
+}
