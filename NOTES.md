@@ -53,7 +53,8 @@ None.
 - If the file can't be written, play goes on, and the screen says "Not saved" until it can. It's
   tried again every second. A missing folder isn't created.
 - A second copy on the same file never saves, even after the first has quit. Two that start at the
-  same moment may settle it either way, but only one saves.
+  same moment may settle it either way, but only one saves. A first copy is still the first while
+  the file is changed, so then neither saves. README.md gives the limits.
 - The file is checked at each key, every second and as I leave. A changed one is left alone until
   it's deleted or changed back, and then saving goes on.
 - A saved worm is cut just before its first word that isn't in the bank or doesn't fit. The stars

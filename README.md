@@ -38,13 +38,19 @@ Every garden fits a UTF-8 terminal of 80 by 24, and a number always gives the sa
 until garden 18, and go on to number 9,223,372,036,854,775,807.
 
 Your place, your worms, your hints and your stars are saved as you play. The screen says "Not saved"
-while the file can't be written, or if another copy of the program had it first. If the file isn't
-a save, the program names it, leaves it alone and exits with 1.
+while the file can't be written. If the file isn't a save at the start, the program names it, leaves
+it alone and exits with 1.
 
 If the file is deleted during play, it's written again in full. If something else changes it, it's
 left alone, and the screen says "Not saved". Either happens within two seconds, or as you quit. An
 earlier save that's put back is a change, and a file with identical contents isn't. If the program
 prints a command to come back as you leave, your progress wasn't saved.
+
+Of two copies on one file, the first goes on saving and the second says "Not saved". On a disk with
+no locks, or within two seconds of the file's being replaced or deleted, there may be no telling
+which was first. Then neither overwrites what the other saved, and one that can't save says so. A
+copy that's suspended by Ctrl-Z can't see the file being replaced, so its two seconds begin when it
+resumes.
 
 | Key | What it does |
 |-|-|

@@ -1,24 +1,52 @@
 // Reads the player's progress from its file, and keeps the file up to date.
 //
 // The copy of the program that saves holds a lock on the file itself, so it doesn't matter what
-// name another copy knows it by. Each save puts a new file in its place, which is then locked in
-// turn.
+// name another copy knows it by. A save puts a new file in its place, and so may another program,
+// so the lock has to follow the name.
 import file_changes
 import io
 import json
 import tasks
 import ./progress { Progress }
 
-// A copy that's starting leaves the lock alone for this long, since one that has just saved may be
-// about to take it. Should it still win that race, the two only swap roles.
+// A copy that's saving looks this often for its new file, so as to lock it. The save itself may go
+// on for much longer, since the folder is synced after the file has its name.
+const lock_beat = 10ms
+
+// A file that we didn't write is left alone for this long, so that a copy that did can lock it.
 const time_to_lock_again = 100ms
+
+type Lock {
+  // On a disk that has no locks this is only open, and `look` alone keeps copies apart.
+  file: io.File? = none,
+  // Another copy had the file, so this one never saves.
+  is_second: Bool = false,
+}
+
+// Moves the lock to the file that now has this name, after a delay. Fails with :busy if another
+// copy has it, and with :changed if it's replaced meanwhile.
+fn Lock.follow(edit self, path: Path, delay: Duration) {
+  if @file is some(file) and is_at(file, path) { return }
+
+  latest = io.open_to_write(path, create: false, durable: false)
+  _ = tasks.sleep(delay)
+  if not is_at(latest, path) { fail io.error(path, :changed) }
+  latest.lock(0s) catch e {
+    if e.reason is :busy { @is_second = true }
+    if e.reason is not :unsupported { fail e }
+  }
+
+  @file = latest
+}
+
+fn is_at(file: io.File, path: Path) -> Bool {
+  io.stat(path) is some(stat) and stat.is_same_file(file.stat())
+}
 
 pub type SaveFile {
   // This is none if there's nowhere to save.
   path: Path? = none,
-  // Another copy had the file, so this one never saves.
-  is_second: Bool = false,
-  locked: io.File? = none,
+  lock: Lock = Lock {},
   // What we last wrote, or else read at the start. Anything else in the file is someone else's.
   ours: List<u8>? = none,
   // A write that fails may yet have gone through. This has its contents until we've seen which.
@@ -44,42 +72,13 @@ pub fn open(path: Path) -> (SaveFile, Progress) {
   contents = io.read(path) catch e { fail Unreadable { name, why: "{e.reason}" } }
   progress = json.decode_saved<Progress>(contents) catch e { fail Unreadable { name, why: "{e}" } }
 
-  var save_file = SaveFile { path, ours: contents }
-  save_file.lock_at_start(path) catch _ {}  // Each save tries again, and fails if it can't.
-  (save_file, progress)
-}
-
-fn open_to_lock(path: Path) -> io.File { io.open_to_write(path, create: false, durable: false) }
-
-fn SaveFile.lock_at_start(edit self, path: Path) {
-  file = open_to_lock(path)
-  _ = tasks.sleep(time_to_lock_again)
-  if is_at(file, path) { @lock(file) } else { @is_second = true }
-}
-
-fn is_at(file: io.File, path: Path) -> Bool {
-  io.stat(path) is some(stat) and stat.is_same_file(file.stat())
-}
-
-// A disk that has no locks is still saved to, with just the check in `replace` to keep copies
-// apart.
-fn SaveFile.lock(edit self, take file: io.File) {
-  file.lock(0s) catch e {
-    match e.reason {
-      :busy => @is_second = true
-      :unsupported => {}
-      else => fail e
-    }
-
-    return
+  // If it's replaced as we wait, another copy is saving. `keep` tries again after other failures.
+  var lock = Lock {}
+  lock.follow(path, time_to_lock_again) catch e {
+    if e.reason is :changed { lock.is_second = true }
   }
 
-  @locked = file
-}
-
-fn SaveFile.lock_latest(edit self, path: Path) {
-  if @locked is some(file) and is_at(file, path) { return }
-  @lock(open_to_lock(path))
+  (SaveFile { path, lock, ours: contents }, progress)
 }
 
 pub fn SaveFile.nowhere() -> SaveFile { SaveFile {} }
@@ -88,42 +87,60 @@ pub fn SaveFile.nowhere() -> SaveFile { SaveFile {} }
 // every time, since anything may have happened to it.
 pub fn SaveFile.keep(edit self, take progress: Progress) -> Bool {
   path = @path else return false
-  if @is_second { return false }
+  if @lock.is_second { return false }
+
+  // Even a file that has changed is locked, since it may be changed back.
+  var is_locked = true
+  @lock.follow(path, time_to_lock_again) catch _ { is_locked = false }
+  if @lock.is_second { return false }
+
   found = @look(path) catch _ { return false }
-  if found.bytes is not none and @saved == progress { return true }
+  if found is not none and @saved == progress { return true }
+  if found is not none and not is_locked { return false }
 
   @saved = none
   @replace(path, found, json.encode(progress).into_bytes()) catch _ { return false }
-  @saved = progress
+  (@saved, @has_saved) = (progress, true)
   true
 }
 
-// Fails for a file that someone else has written, since it may have stars that we don't.
-fn SaveFile.look(edit self, path: Path) -> file_changes.Snapshot {
+// Returns what the file holds, or none if it's missing. Fails for one that someone else has
+// written, since it may have stars that we don't.
+fn SaveFile.look(edit self, path: Path) -> List<u8>? {
   // Reading a named pipe would never end.
   if io.stat(path) is some(stat) and stat.kind != :file { fail io.error(path, :not_file) }
 
-  found = file_changes.snapshot(path)
-  if @attempted.take() is some(contents) and found.bytes == contents { @ours = contents }
-  if found.bytes is not none and found.bytes != @ours { fail io.error(path, :changed) }
+  found = file_changes.snapshot(path).bytes
+  if @attempted.take() is some(contents) and found == contents { @ours = contents }
+  if found is not none and found != @ours { fail io.error(path, :changed) }
   found
 }
 
-fn SaveFile.replace(edit self, path: Path, found: file_changes.Snapshot, contents: [u8]) {
-  if found.bytes is not none {
-    @lock_latest(path)
-    if @is_second { fail io.error(path, :busy) }
-  }
-
-  found.replace_if_unchanged(path, contents) catch e {
+fn SaveFile.replace(edit self, path: Path, found: List<u8>?, contents: [u8]) {
+  write(edit @lock, path, found, contents) catch e {
     // Look at once, or a backup that's put back before the next try would pass for our own.
     @attempted = contents
-    _ = @look(path)
+    if @look(path) == contents { @lock.follow(path, 0s) }
     fail e
   }
 
-  (@ours, @has_saved) = (contents, true)
-  @lock_latest(path)
+  @ours = contents
+  @lock.follow(path, 0s)
+}
+
+// Fails if the file has come to hold something other than what was found. It doesn't wait for
+// another copy's write to end, or it might lock that copy's file.
+fn write(edit lock: Lock, path: Path, found: List<u8>?, contents: [u8]) {
+  tasks.cancel_when_with(
+    edit lock,
+    () => io.update(path, wait: 0s, latest => {
+      if latest is some(bytes) and found != bytes { fail io.error(path, :changed) }
+      contents
+    }),
+    lent => while tasks.sleep(lock_beat) is :woke {
+      lent.follow(path, 0s) catch _ {}
+    },
+  )
 }
 
 pub fn SaveFile.exists(self) -> Bool {
