@@ -157,6 +157,11 @@ test "a worm waits in its garden, as it was last left" {
   expect screen_after("wheel\r{away_and_back}\x12{away_and_back}") == screen_after("")
 }
 
+test "a word that's typed straight after page keys goes to the garden where they end" {
+  shown = screen_after("pod leafy vine {page_up.repeat(4)}{page_down.repeat(4)}coop ", 22)
+  expect shown.contains(each("Garden 22   32 squares left", "4 words used"))
+}
+
 const up = "\x1b[A"
 const down = "\x1b[B"
 

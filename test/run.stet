@@ -1,5 +1,5 @@
-// Plays the highest-numbered garden to a win in the built program, PROGRAM, on a terminal of its
-// own, with 1,000 other gardens saved. Then it restarts the garden, and undoes that.
+// Runs the built program, PROGRAM, on a terminal of its own, with 1,000 gardens saved. It plays the
+// highest-numbered garden to a win, restarts it and undoes that. Then it holds the page keys down.
 import exec
 import io
 import net
@@ -40,7 +40,7 @@ fn follow_hints(terminal: net.Conn, edit screen: tui.Pane) {
   }
 }
 
-// These gardens are never entered, so it doesn't matter that the words are garden 22's.
+// The words are garden 22's, so any other that's entered has its worm cut.
 fn save_many_gardens() {
   words = "POD LEAFY VINE COOP NOOK BEE ALOE ICE AVENUE LILAC YARD ICE".replace(" ", `","`)
   record = `{"words":["` + words + `"],"is_full":true,"had_hint":false,"best":2}`
@@ -48,8 +48,7 @@ fn save_many_gardens() {
   io.save(".wriggle", `{"garden":1,"records":[` + records.join(",") + "]}")
 }
 
-fn main() {
-  save_many_gardens()
+fn start(garden: Int) -> exec.Child {
   program = settings.program("PROGRAM") else panic("PROGRAM isn't set")
   options = exec.Start {
     input: :terminal,
@@ -60,9 +59,21 @@ fn main() {
     input_permit: exec.any_input(),
   }
 
+  :started(child) = exec.start("{program} {garden}", options) else panic("it didn't start")
+  child
+}
+
+fn quit(child: exec.Child, terminal: net.Conn) {
+  terminal.add("\x11".bytes)
+
+  // Read to the end, since it can't end while the terminal's buffer is full.
+  while tasks.limit_waits(30s, () => terminal.next()) is not none {}
+  if not exec.wait_for_end(child) is :exited(0) { panic("it didn't end cleanly") }
+}
+
+fn win_the_last_garden() {
   began = Clock.monotonic()
-  :started(child) =
-    exec.start("{program} 9223372036854775807", options) else panic("it didn't start")
+  child = start(Int.max_value())
   terminal = Exec.stream(child, :input) else panic("it has no terminal")
   var screen = tui.Pane.new(80, 24, 0)
   _ = wait_until(terminal, edit screen, text => text.contains("Word bank"))
@@ -77,10 +88,50 @@ fn main() {
   _ = wait_until(terminal, edit screen, text => text.contains(full) and not text.contains("Ctrl-U"))
   terminal.add("\x07".bytes)
   _ = wait_until(terminal, edit screen, text => text.contains("Total: 2,002 stars"))
-  terminal.add("\x11".bytes)
-
-  // Read to the end, since it can't end while the terminal's buffer is full.
-  while tasks.limit_waits(10s, () => terminal.next()) is not none {}
-  if not exec.wait_for_end(child) is :exited(0) { panic("it didn't end cleanly") }
+  quit(child, terminal)
   if io.read_text(".wriggle").count("best") != 1001 { panic("a garden wasn't saved") }
+}
+
+// Presses the key 150 times, at 30 a second, and returns the time of the last.
+fn hold(terminal: net.Conn, edit screen: tui.Pane, key: Str) -> MonotonicTime {
+  for _ in 0..150 {
+    next_press = Clock.monotonic() + 33ms
+    while Clock.monotonic() < next_press {
+      output = tasks.limit_waits(next_press - Clock.monotonic(), () => terminal.next()) catch _ {
+        none
+      }
+
+      if output is some(bytes) { _ = screen.push(bytes) }
+    }
+
+    terminal.add(key.bytes)
+  }
+
+  Clock.monotonic()
+}
+
+// It should take a second at most, and the rest is room for a busy machine. Building each garden on
+// the way would take about ten.
+const time_to_catch_up = 3s
+
+fn hold_the_page_keys() {
+  child = start(18)
+  terminal = Exec.stream(child, :input) else panic("it has no terminal")
+  var screen = tui.Pane.new(80, 24, 0)
+  _ = wait_until(terminal, edit screen, text => text.contains("Word bank"))
+
+  down_ended = hold(terminal, edit screen, "\x1b[6~")
+  _ = wait_until(terminal, edit screen, text => text.contains("Garden 168   50 squares left"))
+  if Clock.monotonic() - down_ended > time_to_catch_up { panic("it fell behind Page Down") }
+
+  up_ended = hold(terminal, edit screen, "\x1b[5~")
+  quit(child, terminal)
+  if Clock.monotonic() - up_ended > time_to_catch_up { panic("it fell behind Page Up") }
+  if not io.read_text(".wriggle").starts_with(`{"garden":18,`) { panic("my place wasn't saved") }
+}
+
+fn main() {
+  save_many_gardens()
+  win_the_last_garden()
+  hold_the_page_keys()
 }
