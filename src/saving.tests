@@ -124,6 +124,32 @@ test "a worm that Ctrl-U brings back is saved at once, with its hint" with scena
   })
 }
 
+test "a page key that's held is kept up with on a slow disk, however the program then ends"
+    with scenarios {
+  at_home(() => {
+    game = start()
+    scenarios.set_disk_fault(:slow(300ms))
+    for _ in 0..30 {
+      scenarios.wait(33ms)
+      game.type_text("\x1b[6~")
+    }
+
+    match each(0..4) {
+      0 => game.type_text("\x11")
+      1 => game.type_text("\x03")
+      2 => game.signal(:hup)
+      else => {
+        scenarios.wait(1s)
+        expect screen(game).contains("Garden 31")
+        game.signal(:kill)
+      }
+    }
+
+    expect game.wait_for_exit(1s) is not none
+    expect saved_text() == `{"garden":31,"records":[]}`
+  })
+}
+
 test "--save keeps its own file" with scenarios {
   at_home(() => {
     expect not quit(start("2 --save other"))

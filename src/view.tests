@@ -1,7 +1,8 @@
 // A Session runs the view with no terminal. Garden 1 is filled by WHEEL, CURLY and NEAT.
 import ./puzzle { Number, Puzzle }
 
-type Player { app: App, session: ui.Session, can_save: Bool = true }
+// `places` are the gardens that the view has asked to save the player's place in.
+type Player { app: App, session: ui.Session, can_save: Bool = true, places: Set<Number> = Set() }
 
 fn Player.new(number: Number, size: (Int, Int) = (80, 24)) -> Player {
   Player { app: App.new(number), session: ui.Session.new(size) }
@@ -10,9 +11,14 @@ fn Player.new(number: Number, size: (Int, Int) = (80, 24)) -> Player {
 // Returns the text on the screen after these keys are typed.
 fn Player.press(edit self, keys: Str) -> Text {
   @session.send_keys(keys, uses_alt: false)
-  @session
-    .render((edit provider) => with ui.View = edit provider { show(edit @app, _ => @can_save) })
-    .text()
+  frame = @session.render((edit provider) => with ui.View = edit provider {
+    show(edit @app, progress => {
+      _ = @places.add(progress.garden)
+      @can_save
+    })
+  })
+
+  frame.text()
 }
 
 fn screen_after(keys: Str, number: Number = 1) -> Text {
@@ -160,6 +166,31 @@ test "a worm waits in its garden, as it was last left" {
 test "a word that's typed straight after page keys goes to the garden where they end" {
   shown = screen_after("pod leafy vine {page_up.repeat(4)}{page_down.repeat(4)}coop ", 22)
   expect shown.contains(each("Garden 22   32 squares left", "4 words used"))
+}
+
+type SmallGarden = Int where 1 <= it <= 3
+type PageKeys = List<Bool> where it.size <= 8  // True is Page Down.
+
+// Entering a garden means building it and saving, and either can take longer than a key repeats in.
+test "each of a run of page keys moves one garden, but at most two gardens are entered" (
+  start: SmallGarden,
+  keys: PageKeys,
+  is_held: Bool,
+  types_next: Bool,
+) {
+  set_time_limit(120s)
+  var player = Player.new(start), number: Number = start
+  for is_down in keys {
+    _ = player.press(if is_down { page_down } else { page_up })
+    number = if is_down { number + 1 } else { max(number - 1, 1) }
+    if is_held { player.session.advance(33ms) }
+  }
+
+  next = if types_next { "a" } else { "" }
+  if not types_next { player.session.advance(200ms) }
+  expect player.press(next) == screen_after(next, number)
+  expect player.places.count(place => place != start) <= 2
+  expect player.places.has(number) or number == start
 }
 
 const up = "\x1b[A"
