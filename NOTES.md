@@ -36,6 +36,9 @@ None.
 - A bank is in alphabetical order. Besides the solution it has decoys, which each fit somewhere.
 - Stones take up at most a quarter of a garden.
 - No garden is locked.
+- The first of a run of page keys enters its garden at once. For the rest the screen says "Going to
+  garden N…", and that's entered and saved at the next other key, after a pause of about a tenth of
+  a second, or as I leave. A run that ends where it began still counts as going to another garden.
 - A win earns a star for filling the garden, one if the try had no hint, and one if no way of filling
   it has fewer words. A garden's best is the most from any one win.
 - A try begins on the first visit and at Ctrl-R, and nothing else ends it. A hint that only says to

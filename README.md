@@ -60,7 +60,7 @@ resumes.
 | Esc | Clears what you've typed |
 | ↓ and ↑, or Tab and Shift-Tab | Tries the bank's words in turn |
 | ? | Gives a hint, which costs this try a star: a word to play, or how many to take back |
-| Page Down, Page Up | Goes to the next or the previous garden |
+| Page Down, Page Up | Goes to the next or the previous garden. Hold it down to skip through them |
 | Ctrl-G | Opens the map. There the arrows select, Page Up and Page Down turn pages, Enter goes and Esc returns |
 | Ctrl-R | Starts the garden again, as a new try |
 | Ctrl-U | Brings back the worm that Ctrl-R cleared, while the screen offers it |

@@ -51,6 +51,10 @@ pub type App {
   pub readonly flowers: Size = 0,
   // The garden that's selected on the map, while that's open.
   pub readonly selected: Number? = none,
+  // The garden that a run of moves has led to so far, until the run is over.
+  pub readonly destination: Number? = none,
+  // How many beats have passed since the last of those moves.
+  pub readonly quiet_beats: Size = 0,
   // This is false while the save file doesn't hold the player's progress.
   pub is_saved: Bool = true,
   // The worms and stars in other gardens, which wait there until the player comes back.
@@ -72,6 +76,11 @@ pub type App {
       and not cleared.game.played.is_empty()
       and @visit.game.played.is_empty()
   }
+  // A run of moves begins by leaving a garden, which ends the offer.
+  claim if @destination is not none { @cleared is none }
+
+// Returns the garden that the player's keys have led to, whether or not it has been entered.
+pub fn App.place(self) -> Number { @destination else @number }
 
 pub spec fn App.garden(self, number: Number) -> Waiting {
   if number == @number {
@@ -266,6 +275,7 @@ pub spec fn restarts(before: App, after: App) -> Bool {
 }
 
 pub fn App.restart(edit self) {
+  proved require @destination is none
   claim restarts(old self, self)
 
   @clear_draft()
@@ -322,13 +332,35 @@ pub spec fn keeps_gardens(before: App, after: App) -> Bool {
 }
 
 // Goes this many gardens on, or back if it's negative. There's no garden before the first.
+//
+// A garden can take longer to build than a key takes to repeat. So only the first of a run of moves
+// enters its garden, and the rest wait for `arrive`.
 pub fn App.move_by(edit self, gardens: Int) {
-  spec wanted = old @number + gardens
-  claim if 1 <= wanted <= Int.max_value() { @number == wanted } else { identical(self, old self) }
+  spec wanted = (old self).place() + gardens
+  proved require gardens != 0
+  claim if 1 <= wanted <= Int.max_value() { @place() == wanted } else { identical(self, old self) }
+  claim @number == if old @destination is none { @place() } else { old @number }
   claim keeps_worms(old self, self) and keeps_gardens(old self, self)
 
-  number = @number.checked_add(gardens) else return
-  if number >= 1 { @go_to(number) }
+  number = @place().checked_add(gardens) else return
+  if number < 1 { return }
+  if @destination is none { @go_to(number) }
+  (@destination, @quiet_beats) = (number, 0)
+}
+
+pub fn App.add_quiet_beat(edit self) {
+  claim identical(self, App { ..old self, quiet_beats: old @quiet_beats + 1 })
+
+  @quiet_beats += 1
+}
+
+// Ends a run of moves, in the garden that it has led to.
+pub fn App.arrive(edit self) {
+  claim @number == (old self).place() and @destination is none
+  claim keeps_worms(old self, self) and keeps_gardens(old self, self)
+  claim if old @destination is none { identical(self, old self) }
+
+  if @destination.take() is some(number) { @go_to(number) }
 }
 
 fn App.go_to(edit self, number: Number) {

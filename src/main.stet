@@ -78,6 +78,9 @@ pub fn main() -> u8 {
     return io.report(1, "wriggle: can't use the terminal: {e}")
   }
 
+  // A signal may have come in the middle of a run of page keys.
+  app.arrive()
+
   // With no file, garden 1 is where the player would start anyway. But unless the screen has said
   // "Not saved" all along, this may be the only warning that they get.
   if not file.keep(app.progress()) and (app.number > 1 or file.exists() or file.has_saved) {

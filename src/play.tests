@@ -199,8 +199,9 @@ fn Match.act(edit self, action: Action) {
       @model.undo_restart()
       @expect_after("\x15")
     }
-    :page_up => @go_to(@number - 1, "\x1b[5~")
-    :page_down => @go_to(@number + 1, "\x1b[6~")
+    // A digit does nothing but end the run of page keys. A pause would also bring up flowers.
+    :page_up => @go_to(@number - 1, "\x1b[5~0")
+    :page_down => @go_to(@number + 1, "\x1b[6~0")
     :quit_and_start => @quit_and_start()
     :map(steps_down, is_going) => @use_map(steps_down % 3, is_going)
   }

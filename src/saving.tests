@@ -134,6 +134,7 @@ test "a page key that's held is kept up with on a slow disk, however the program
       game.type_text("\x1b[6~")
     }
 
+    scenarios.wait(5ms)  // Or a signal could overtake the last key.
     match each(0..4) {
       0 => game.type_text("\x11")
       1 => game.type_text("\x03")

@@ -29,6 +29,11 @@ const flower_beat = 50ms
 // With no key pressed, the save file is checked this often, and written if it is gone or behind.
 const save_beat = 1s
 
+// A run of page keys is over after a pause of a few beats. One timer wouldn't do, since it could
+// run out during a slow save, with more page keys still waiting to be read.
+const page_beat = 30ms
+const beats_in_a_pause = 3
+
 const plain = Style {}
 const faint = Style { dim: true }
 const strong = Style { bold: true }
@@ -40,19 +45,44 @@ const green = Style { color: :green, bold: true }
 // returns whether it succeeded.
 pub fn show(edit app: App, save: fn(take Progress) -> Bool) {
   // Neither drawing nor the passing of time changes a worm, a hint, a star or what's on offer.
-  claim if handle_key never called { app.visit == old app.visit and keeps_gardens(old app, app) }
+  claim if handle_key never called {
+    app.place() == (old app).place() and keeps_gardens(old app, app)
+  }
+
   claim if handle_key never called { app.cleared == old app.cleared }
 
   // A key is saved before it's drawn, so a hint can't be seen and then forgotten.
   ui.intercept_keys(event => {
-    is_handled = handle_key(edit app, event)
+    is_handled = receive_key(edit app, event)
     app.is_saved = save(app.progress())
     is_handled
   })
 
+  if app.destination is not none and ui.every("pages", page_beat) {
+    app.add_quiet_beat()
+    if app.quiet_beats >= beats_in_a_pause {
+      app.arrive()
+      app.is_saved = save(app.progress())
+    }
+  }
+
   if ui.every("save", save_beat) { app.is_saved = save(app.progress()) }
   if app.is_flowering() and ui.every("flowers", flower_beat) { app.add_flower() }
   ui.canvas((edit screen) => draw(edit screen, app))
+}
+
+fn is_page_key(event: Event) -> Bool { event is :key(:page_up | :page_down, _) }
+
+// Any key but a page key acts in the garden that the page keys have led to.
+fn receive_key(edit app: App, event: Event) -> Bool {
+  claim before handle_key(current, _) {
+    current.place() == (old app).place()
+      and current.cleared == old app.cleared
+      and keeps_gardens(old app, current)
+  }
+
+  if not is_page_key(event) { app.arrive() }
+  handle_key(edit app, event)
 }
 
 spec fn has_grown(before: App, after: App) -> Bool {
@@ -71,6 +101,7 @@ fn handle_key(edit app: App, event: Event) -> Bool {
   spec is_move_key = event is :key(:page_up | :page_down, _) or (is_enter and not is_in_garden)
   spec is_hint_key =
     is_in_garden and event is :key(:char('?'), _) and not (old app.visit.game).is_won()
+  proved require event is :key(:page_up | :page_down, _) or app.destination is none
   claim if is_play_key and not (old app.draft).is_empty() { plays_draft(old app, app) }
   claim if is_play_key
       and (old app.draft).is_empty()
@@ -92,6 +123,15 @@ fn handle_key(edit app: App, event: Event) -> Bool {
 
   claim if is_in_garden and event is :key(:char('g'), :ctrl) {
     app.selected == app.number and app.draft == old app.draft
+  }
+
+  // Each page key moves exactly one garden, if there's one to move to.
+  claim if is_in_garden and event is :key(:page_down, _) {
+    app.place() == min((old app).place() + 1, Int.max_value())
+  }
+
+  claim if is_in_garden and event is :key(:page_up, _) {
+    app.place() == max((old app).place() - 1, 1)
   }
 
   // Enter does what the status line offers after a win.
@@ -252,7 +292,7 @@ fn page(app: App) -> Frame {
   frame.put_frame(bank_column, 2, bank_view.draw(app, (page_columns - bank_column, garden.rows)))
 
   below = garden.rows + 2
-  frame.put_row(1, below, if app.visit.game.is_won() { reward(app.visit) } else { prompt(app) })
+  frame.put_row(1, below, prompt(app))
   if app.cleared is not none {
     frame.put(page_columns - undo_offer.size, below, undo_offer, yellow)
   }
@@ -314,6 +354,11 @@ fn reward(visit: Visit) -> List<Run> {
 }
 
 fn prompt(app: App) -> List<Run> {
+  if app.place() != app.number {
+    return [Run { text: "Going to garden {app.place()}…", style: strong }]
+  }
+
+  if app.visit.game.is_won() { return reward(app.visit) }
   [Run { text: "> {quote(app.draft)}", style: strong }, Run { text: "_", style: faint }]
 }
 

@@ -21,6 +21,17 @@ fn Player.press(edit self, keys: Str) -> Text {
   frame.text()
 }
 
+// Also waits for a run of page keys to be over.
+fn Player.press_and_pause(edit self, keys: Str) -> Text {
+  var shown = @press(keys)
+  for _ in 0..beats_in_a_pause {
+    @session.advance(page_beat)
+    shown = @press("")
+  }
+
+  shown
+}
+
 fn screen_after(keys: Str, number: Number = 1) -> Text {
   var player = Player.new(number)
   player.press(keys)
@@ -159,8 +170,20 @@ test "Page Up and Page Down change the garden, and stop at each end" {
 
 test "a worm waits in its garden, as it was last left" {
   away_and_back = page_down + page_up
-  expect screen_after("wheel\r{away_and_back}") == screen_after("wheel\r")
-  expect screen_after("wheel\r{away_and_back}\x12{away_and_back}") == screen_after("")
+  var player = Player.new(1)
+  expect player.press_and_pause("wheel\r{away_and_back}") == screen_after("wheel\r")
+  expect player.press_and_pause("\x12{away_and_back}") == screen_after("")
+}
+
+test "the screen says where page keys are leading, until they pause" {
+  var player = Player.new(1)
+  expect player.press(page_down.repeat(3)).contains(each("Garden 2", "Going to garden 4…"))
+  expect player.press_and_pause("") == screen_after("", 4)
+}
+
+test "going away and straight back clears what's typed, and ends the offer of Ctrl-U" {
+  keys = page_up.repeat(each(0, 1)) + page_down + page_up
+  expect screen_after("wheel \x12cu{keys}\x15") == screen_after("")
 }
 
 test "a word that's typed straight after page keys goes to the garden where they end" {
@@ -187,8 +210,8 @@ test "each of a run of page keys moves one garden, but at most two gardens are e
   }
 
   next = if types_next { "a" } else { "" }
-  if not types_next { player.session.advance(200ms) }
-  expect player.press(next) == screen_after(next, number)
+  shown = if types_next { player.press(next) } else { player.press_and_pause("") }
+  expect shown == screen_after(next, number)
   expect player.places.count(place => place != start) <= 2
   expect player.places.has(number) or number == start
 }
@@ -226,7 +249,7 @@ test "a hint costs a star until Ctrl-R, and the best never falls" {
   expect player.press("\x12wheel curly neat ").contains("★★★ You won 3 stars!")
   again = player.press("\x12?wheel curly neat ")
   expect again.contains("You won 2 stars") and again.contains("Best ★★★")
-  expect player.press("\x12{page_down}{page_up}").contains("Best ★★★")
+  expect player.press_and_pause("\x12{page_down}{page_up}").contains("Best ★★★")
 }
 
 test "a hint belongs to its own garden" {
