@@ -365,6 +365,14 @@ test "Ctrl-Q quits from the map" {
   expect player.session.has_quit()
 }
 
+test "Enter acts once, whether it's a carriage return, a line feed or both" {
+  enter = each("\r\n", "\n", "\r")
+  var player = Player.new(1)
+  expect player.press("wheel{enter}curly{enter}neat{enter}").contains("You won 3 stars!")
+  expect player.press(enter).contains("Garden 2")
+  expect player.press("{open_map}{up}{enter}").contains("Garden 1   0 squares left")
+}
+
 const restart = "\x12"
 const undo = "\x15"
 
