@@ -13,6 +13,7 @@ import ./view
 table Keyboard     | enter: Str | backspace: Str | up: Str  | down: Str {
   usual            | "\r"       | "\x7f"         | "\x1b[A" | "\x1b[B"
   control_codes    | "\n"       | "\x08"         | "\x1b[A" | "\x1b[B"
+  new_line_mode    | "\r\n"     | "\x7f"         | "\x1b[A" | "\x1b[B"
   application_mode | "\x1bOM"   | "\x7f"         | "\x1bOA" | "\x1bOB"
 }
 

@@ -373,6 +373,29 @@ test "Enter acts once, whether it's a carriage return, a line feed or both" {
   expect player.press("{open_map}{up}{enter}").contains("Garden 1   0 squares left")
 }
 
+// The gardens here are full, so each Enter shows as a move to the next. A digit does nothing.
+test "each line ending is one Enter, however they're mixed and however slowly they come" {
+  set_time_limit(120s)
+  var records = Map<Number, progress.Record>()
+  for number in 1..=3 {
+    words = Puzzle.numbered(number).solution.map(word => capitals(word))
+    records[number] = progress.Record { words, is_full: true, had_hint: false, best: 1 }
+  }
+
+  var player = Player { app: App.new(1, records), session: ui.Session.new((80, 24)) }
+  var sent = ""
+  gap = each(0s, 1s)
+  for _ in 0..3 {
+    byte = each("\r", "\n", "0")
+    _ = player.press(byte)
+    player.session.advance(gap)
+    sent.add(byte)
+  }
+
+  enters = sent.count("\r") + sent.count("\n") - sent.count("\r\n")
+  expect player.press("").contains("Garden {1 + enters} ")
+}
+
 const restart = "\x12"
 const undo = "\x15"
 
