@@ -22,6 +22,7 @@ None.
 12. When I quit, either the file holds all my stars and worms, or I've been told that it doesn't, on
     the screen or as I leave.
 13. The game never writes over a change that something else made to the file.
+14. One press of Enter, Page Down or Page Up acts exactly once.
 
 ## Other rules
 - Y is a consonant. A letter turns the worm before it grows. A word may be used again.
@@ -29,7 +30,8 @@ None.
 - The worm's tail starts in a burrow by the fence, facing inward. That square counts as filled.
 - Any letters can be typed, and have a ghost. A word is only refused when it's played, and is then
   cleared.
-- Ctrl-J is Enter and Ctrl-H is Backspace, since that's what some terminals send for them.
+- Ctrl-J is Enter and Ctrl-H is Backspace, since that's what some terminals send for them. Ctrl-J is
+  ignored if the key before it was Enter, on the keypad too, however long ago that was.
 - Enter or Space with nothing typed leaves a hint or a refusal showing.
 - Alt with a key counts as Esc and then that key, so it clears what's typed.
 - The arrows beside the bank's words are left out where there's no room, as in the largest gardens.

@@ -66,6 +66,9 @@ resumes.
 | Ctrl-U | Brings back the worm that Ctrl-R cleared, while the screen offers it |
 | Ctrl-Q or Ctrl-C | Quits |
 
+A carriage return or a line feed is Enter. A line feed that directly follows a carriage return is
+part of the same Enter.
+
 ## What's proved, checked and tested
 
 These are proved for every garden and every word.

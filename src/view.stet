@@ -71,17 +71,27 @@ pub fn show(edit app: App, save: fn(take Progress) -> Bool) {
   ui.canvas((edit screen) => draw(edit screen, app))
 }
 
-fn is_page_key(event: Event) -> Bool { event is :key(:page_up | :page_down, _) }
-
-// Any key but a page key acts in the garden that the page keys have led to.
 fn receive_key(edit app: App, event: Event) -> Bool {
+  // Every key acts exactly once, but for a line feed that directly follows a carriage return.
+  spec is_ignored = old app.follows_return and event is :key(:char('j'), :ctrl)
+  claim handle_key.calls.size == if is_ignored { 0 } else { 1 }
+  claim if is_ignored {
+    app.place() == (old app).place() and keeps_gardens(old app, app)
+  }
+
+  claim app.follows_return == (event is :key(:enter, _))
+
+  // It acts in the garden that the page keys have led to, and getting there loses nothing.
   claim before handle_key(current, _) {
     current.place() == (old app).place()
       and current.cleared == old app.cleared
       and keeps_gardens(old app, current)
   }
 
-  if not is_page_key(event) { app.arrive() }
+  followed_return = replace(edit app.follows_return, event is :key(:enter, _))
+  if followed_return and event is :key(:char('j'), :ctrl) { return true }
+
+  if event is not :key(:page_up | :page_down, _) { app.arrive() }
   handle_key(edit app, event)
 }
 
