@@ -360,6 +360,7 @@ pub fn App.add_quiet_beat(edit self) {
 pub fn App.arrive(edit self) {
   claim @number == (old self).place() and @destination is none
   claim keeps_worms(old self, self) and keeps_gardens(old self, self)
+  claim @cleared == old @cleared
   claim if old @destination is none { identical(self, old self) }
 
   if @destination.take() is some(number) { @go_to(number) }

@@ -49,6 +49,7 @@ pub fn show(edit app: App, save: fn(take Progress) -> Bool) {
     app.place() == (old app).place() and keeps_gardens(old app, app)
   }
 
+  claim if handle_key never called and old app.destination is none { app.visit == old app.visit }
   claim if handle_key never called { app.cleared == old app.cleared }
 
   // A key is saved before it's drawn, so a hint can't be seen and then forgotten.
@@ -233,6 +234,8 @@ fn handle_map_key(edit app: App, event: Event) -> Bool {
 }
 
 fn handle_garden_key(edit app: App, event: Event) -> Bool {
+  proved require event is :key(:page_up | :page_down, _) or app.destination is none
+
   // A terminal may send Enter as a line feed, which is Ctrl-J, and Backspace as Ctrl-H.
   match event {
     :key(:char('q'), :ctrl) => ui.quit()
