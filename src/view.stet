@@ -310,7 +310,8 @@ fn page(app: App) -> Frame {
     frame.put(page_columns - undo_offer.size, below, undo_offer, yellow)
   }
 
-  frame.put_row(1, below + 1, [status_line(status_of(app))])
+  // On the way to another garden, what it says of this one wouldn't be true of the next key.
+  if app.place() == app.number { frame.put_row(1, below + 1, [status_line(status_of(app))]) }
   frame.put_row(1, below + 2, bank_view.legend())
   frame.put(
     1,

@@ -181,6 +181,12 @@ test "the screen says where page keys are leading, until they pause" {
   expect player.press_and_pause("") == screen_after("", 4)
 }
 
+test "a full garden that page keys are passing doesn't offer Enter" {
+  shown = screen_after("wheel curly neat \ra{page_up}{page_down}")
+  expect shown.contains(each("Garden 1   0 squares left", "Going to garden 2…"))
+  expect not shown.contains("Press Enter")
+}
+
 test "going away and straight back clears what's typed, and ends the offer of Ctrl-U" {
   keys = page_up.repeat(each(0, 1)) + page_down + page_up
   expect screen_after("wheel \x12cu{keys}\x15") == screen_after("")
