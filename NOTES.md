@@ -1,7 +1,11 @@
 # Notes
 
 ## Open questions about the spec
-None.
+- **Is the command to come back warning enough?** If the file changes just before I quit, that line
+  is all that tells me, and it doesn't say that stars were lost. It's kept as it was, since the
+  ticket's cases ask for just that.
+- **Does "directly follows" have a time limit?** The ticket gives none, so a line feed is part of
+  the Enter before it however late it comes, as long as no other key came between.
 
 ## Rules that must always hold
 1. The worm grows one square for each letter: straight ahead for a vowel, to its left for a
@@ -30,8 +34,8 @@ None.
 - The worm's tail starts in a burrow by the fence, facing inward. That square counts as filled.
 - Any letters can be typed, and have a ghost. A word is only refused when it's played, and is then
   cleared.
-- Ctrl-J is Enter and Ctrl-H is Backspace, since that's what some terminals send for them. Ctrl-J is
-  ignored if the key before it was Enter, on the keypad too, however long ago that was.
+- Ctrl-J is Enter and Ctrl-H is Backspace, since that's what some terminals send for them. The
+  keypad's Enter counts as a carriage return, whatever it sends.
 - Enter or Space with nothing typed leaves a hint or a refusal showing.
 - Alt with a key counts as Esc and then that key, so it clears what's typed.
 - The arrows beside the bank's words are left out where there's no room, as in the largest gardens.

@@ -93,6 +93,10 @@ The keys:
   offer, or on the map, Ctrl-U changes nothing.
 - No other key changes a worm, and no key changes one in another garden.
 - Changing gardens loses no worm. When the screen offers the next garden, Enter goes there.
+- In a garden, each Page Down or Page Up moves exactly one garden, if there's one to move to. Any
+  other key acts in the garden that they've led to.
+- Each key that reaches the game acts once, except that a line feed straight after a carriage return
+  doesn't act at all.
 - On the map, no key changes a worm. Enter goes to the selected garden, and Esc returns with your
   typed letters as they were.
 
@@ -122,11 +126,14 @@ Checked every time that a garden is built: its known solution is played through,
 Only tested:
 - Where each square and letter lands on the screen, the wording, the count of squares left, when
   Ctrl-U is named, what the map shows, and what the other keys do. After each key, the screen is
-  compared with a separate model of the game, for generated keys from garden 1 and for a long game in
-  a garden of each size, as three kinds of terminal send them. Those games also use the map, undo a
-  restart, and start again from a save.
+  compared with a separate model of the game, for generated keys from garden 1 and for a long game
+  in a garden of each size, as four kinds of terminal send them. Those games also use the map, undo
+  a restart, and start again from a save.
 - That each key is saved, and all that's done with the file. The real program is run on a simulated
-  machine, with kills, power cuts, a full disk, damaged files and several copies at once.
+  machine, with kills, power cuts, a full or slow disk, a disk with no locks, files that are
+  damaged, deleted or replaced during play, and several copies at once.
+- That the game keeps up with a page key that's held, and enters the garden when you let go. A
+  script holds each for five seconds in the built program.
 - That a number gives the garden and bank that it always has. Ten gardens are compared.
 - That a hint only takes words back when the garden can't be filled from where you are, and takes
   as few as it can. In gardens 1 to 10, the hint for every possible worm is compared with a full
