@@ -75,11 +75,7 @@ fn garden_around(worm: Worm, fixed_letters: Size, edit rng: Rng) -> Garden {
 
   var rows = worm.garden.rows
   missed = plot.missed_spots(worm)
-  for at, spot in missed {
-    invariant every done in missed[..at] { rows[done.row][done.column] is :stone }
-
-    rows[spot.row][spot.column] = :stone
-  }
+  for spot in missed { rows[spot.row][spot.column] = :stone }
 
   for segment in rng.sample(worm.body, fixed_letters) {
     invariant is_laid_under(rows, worm)
