@@ -342,6 +342,7 @@ pub fn App.move_by(edit self, gardens: Int) {
   proved require gardens != 0
   claim if 1 <= wanted <= Int.max_value() { @place() == wanted } else { identical(self, old self) }
   claim @number == if old @destination is none { @place() } else { old @number }
+  claim if @number == old @number { @cleared == old @cleared } else { @cleared is none }
   claim keeps_worms(old self, self) and keeps_gardens(old self, self)
 
   number = @place().checked_add(gardens) else return
