@@ -387,6 +387,7 @@ test "a second copy doesn't save even if the first has done nothing, and has qui
 }
 
 test "a copy that starts while the first is busy saving is still the second" with scenarios {
+  set_time_limit(120s)
   at_home(() => {
     first = start()
     scenarios.set_disk_fault(:slow(10ms))
