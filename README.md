@@ -35,7 +35,7 @@ garden or quit. It doesn't undo a hint: if the worm's try had one, that still co
     tmp/wriggle --save FILE    # saves there, and not in .wriggle in your home folder
 
 Every garden fits a UTF-8 terminal of 80 by 24, and a number always gives the same garden. They grow
-until garden 18, and go on to number 9,223,372,036,854,775,807.
+until garden 18, and go on to number 9,223,372,036,854,775,807. None is locked.
 
 Your place, your worms, your hints and your stars are saved as you play. The screen says "Not saved"
 while the file can't be written. If the file isn't a save at the start, the program names it, leaves
@@ -59,7 +59,7 @@ resumes.
 | Backspace | Erases a letter, or with none left, takes the last word back |
 | Esc | Clears what you've typed |
 | ↓ and ↑, or Tab and Shift-Tab | Tries the bank's words in turn |
-| ? | Gives a hint, which costs this try a star: a word to play, or how many to take back |
+| ? | Gives a hint, which costs this try a star: a word to play, or how many to take back. In a full garden it does nothing |
 | Page Down, Page Up | Goes to the next or the previous garden. Hold it down to skip through them |
 | Ctrl-G | Opens the map. There the arrows select, Page Up and Page Down turn pages, Enter goes and Esc returns |
 | Ctrl-R | Starts the garden again, as a new try |
