@@ -2,6 +2,7 @@
 import sockets { FakeSignals }
 import system { FakeEnv, FakeLog, FakeStdin, FakeStdout }
 import unix { FakeTerminal }
+import /test/keys { ctrl_c, ctrl_q, page_down, page_up }
 
 with Env = FakeEnv.new(),
   Log = FakeLog.new(),
@@ -14,14 +15,14 @@ test "Ctrl-Q quits, and the terminal is put back" {
   // If the key were lost, the program would rightly keep running.
   run_as_written()
   Stdin.after(1s, "a")
-  Stdin.after(2s, "\x11")
+  Stdin.after(2s, ctrl_q)
   expect main() == 0 and Terminal.mode is :normal
   expect Stdout.out.contains("Wriggle")
 }
 
 test "Ctrl-C isn't a success" {
   run_as_written()
-  Stdin.after(1s, "\x03")
+  Stdin.after(1s, ctrl_c)
   expect main() == 130
 }
 
@@ -40,7 +41,7 @@ test "it says so if there's no terminal" {
 test "with no home folder, it starts in the garden that's asked for, and says how to come back" {
   run_as_written()
   Env.arguments = ["4"]
-  Stdin.after(1s, "\x1b[6~\x11")
+  Stdin.after(1s, "{page_down}{ctrl_q}")
   expect main() == 0 and Stdout.out.ends_with("To come back to this garden, run: wriggle 5\n")
   expect Stdout.out.contains("Not saved")
 }
@@ -48,7 +49,7 @@ test "with no home folder, it starts in the garden that's asked for, and says ho
 test "leaving from the first garden says nothing of coming back" {
   run_as_written()
   Env.arguments = ["2"]
-  Stdin.after(1s, "\x1b[5~\x11")
+  Stdin.after(1s, "{page_up}{ctrl_q}")
   expect main() == 0 and not Stdout.out.contains("To come back")
 }
 

@@ -8,13 +8,17 @@ import ./pictures { model_of }
 import ./progress { Progress }
 import ./puzzle { Number }
 import ./view
+import /test/keys {
+  application_down, application_up, backspace, ctrl_g, ctrl_h, ctrl_r, ctrl_u, down, enter, escape,
+  keypad_enter, line_feed, page_down, page_up, up,
+}
 
 // Terminals don't agree on what these keys send.
-table Keyboard     | enter: Str | backspace: Str | up: Str  | down: Str {
-  usual            | "\r"       | "\x7f"         | "\x1b[A" | "\x1b[B"
-  control_codes    | "\n"       | "\x08"         | "\x1b[A" | "\x1b[B"
-  new_line_mode    | "\r\n"     | "\x7f"         | "\x1b[A" | "\x1b[B"
-  application_mode | "\x1bOM"   | "\x7f"         | "\x1bOA" | "\x1bOB"
+table Keyboard     | enter: Str        | backspace: Str | up: Str        | down: Str {
+  usual            | enter             | backspace      | up             | down
+  control_codes    | line_feed         | ctrl_h         | up             | down
+  new_line_mode    | enter + line_feed | backspace      | up             | down
+  application_mode | keypad_enter      | backspace      | application_up | application_down
 }
 
 // `others` has the models of the gardens that have been left.
@@ -46,8 +50,8 @@ fn Match.expect_screen(self, screen: Str) {
   lines = screen.lines().map(line => line.trim())
   top = lines.find_where(line => line.starts_with("╭")) else panic("the fence has no top")
   bottom = lines.find_where(line => line.starts_with("╰")) else panic("the fence has no bottom")
-  left = @model.squares_left().with_noun("square", "squares")
-  expect lines[top - 2] == "Words That Wriggle   Garden {@number}   {left} left"
+  squares = @model.squares_left().with_noun("square", "squares")
+  expect lines[top - 2] == "Words That Wriggle   Garden {@number}   {squares} left"
   expect lines[top - 1] == @model.score()
   expect lines[top + 1..bottom].map(line => "{line.split_text("│").list()[1]}") == @model.board()
   expect lines[bottom + 1] == @model.prompt()
@@ -62,7 +66,7 @@ fn Match.type_text(edit self, text: Str) {
 
 fn Match.escape(edit self) {
   @model.set_draft("")
-  @expect_after("\x1b")
+  @expect_after(escape)
 }
 
 fn Match.submit(edit self, key: Str) {
@@ -131,7 +135,7 @@ fn Match.backspace(edit self) {
 // Esc.
 fn Match.use_map(edit self, steps_down: Size, is_going: Bool) {
   moves = @keyboard.up.repeat(Size(@number)) + @keyboard.down.repeat(steps_down)
-  shown = @send("\x07{moves}{@keyboard.backspace}\x15\x12a? ").words().list().join(" ")
+  shown = @send("{ctrl_g}{moves}{@keyboard.backspace}{ctrl_u}{ctrl_r}a? ").words().list().join(" ")
 
   var models = copy @others
   models[@number] = @model
@@ -146,7 +150,7 @@ fn Match.use_map(edit self, steps_down: Size, is_going: Bool) {
     expect shown.contains(" {number} {stars} worm waits") == is_waiting
   }
 
-  if not is_going { return @expect_after("\x1b") }
+  if not is_going { return @expect_after(escape) }
   if 1 + steps_down == @number { return @expect_after(@keyboard.enter) }
   @go_to(1 + steps_down, @keyboard.enter)
 }
@@ -194,15 +198,15 @@ fn Match.act(edit self, action: Action) {
     :hint => @follow_hint()
     :restart => {
       @model.restart()
-      @expect_after("\x12")
+      @expect_after(ctrl_r)
     }
     :undo_restart => {
       @model.undo_restart()
-      @expect_after("\x15")
+      @expect_after(ctrl_u)
     }
     // A digit does nothing but end the run of page keys. A pause would also bring up flowers.
-    :page_up => @go_to(@number - 1, "\x1b[5~0")
-    :page_down => @go_to(@number + 1, "\x1b[6~0")
+    :page_up => @go_to(@number - 1, "{page_up}0")
+    :page_down => @go_to(@number + 1, "{page_down}0")
     :quit_and_start => @quit_and_start()
     :map(steps_down, is_going) => @use_map(steps_down % 3, is_going)
   }

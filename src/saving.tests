@@ -6,6 +6,9 @@ import server/scenarios {
   write_file,
 }
 import ./main
+import /test/keys {
+  backspace, ctrl_c, ctrl_g, ctrl_q, ctrl_r, ctrl_u, enter, page_down, page_up, up,
+}
 
 const home = "/home/me"
 const save = "/home/me/.wriggle"
@@ -42,7 +45,7 @@ fn start(arguments: Str = "") -> HostProcess {
 
 // Returns whether it printed the command to come back.
 fn quit(game: HostProcess) -> Bool {
-  game.type_text("\x11")
+  game.type_text(ctrl_q)
   expect game.wait_for_exit(3s) == 0
   game.terminal_output().contains("To come back")
 }
@@ -63,8 +66,8 @@ test "a worm comes back after quitting, and what was typed doesn't" with scenari
 test "a hint is remembered with no worm, however the program ends" with scenarios {
   at_home(() => {
     first = start()
-    _ = press(first, "?wheel \x7f\x1b[6~", "Garden 2")
-    _ = press(first, "\x1b[5~", "Garden 1")
+    _ = press(first, "?wheel {backspace}{page_down}", "Garden 2")
+    _ = press(first, page_up, "Garden 1")
     if each(none, unix.SignalKind.kill, :hup) is some(signal) {
       first.signal(signal)
     } else {
@@ -84,15 +87,15 @@ test "a number starts in that garden, which is then where I left off" with scena
 
     last = start()
     expect screen(last).contains("Garden 2")
-    _ = press(last, "\x1b[5~", "Garden 1   9 squares left")
+    _ = press(last, page_up, "Garden 1   9 squares left")
   })
 }
 
 test "a kill after a trip through the map loses no worm" with scenarios {
   at_home(() => {
     first = start()
-    _ = press(first, "wheel curly neat \rbeet quail ic\x07", "worm waits")
-    _ = press(first, "\x1b[A\r", "Garden 1   0 squares left")
+    _ = press(first, "wheel curly neat {enter}beet quail ic{ctrl_g}", "worm waits")
+    _ = press(first, "{up}{enter}", "Garden 1   0 squares left")
     first.signal(:kill)
     expect screen(start(each("2", "2 --save {save}"))).contains("Garden 2   8 squares left")
   })
@@ -102,9 +105,9 @@ test "the offer to undo a restart isn't saved" with scenarios {
   at_home(() => {
     first = start()
     _ = press(first, "wheel ", "9 squares left")
-    _ = press(first, "\x12", "14 squares left")
+    _ = press(first, ctrl_r, "14 squares left")
     expect not quit(first)
-    shown = press(start(), "\x15a", "> A_")
+    shown = press(start(), "{ctrl_u}a", "> A_")
     expect shown.contains("14 squares left") and not shown.contains("Ctrl-U")
   })
 }
@@ -114,8 +117,8 @@ test "a worm that Ctrl-U brings back is saved at once, with its hint" with scena
     (hint, note) = each(("", "No hint yet"), ("?", "This try has had a hint"))
     first = start("22")
     _ = press(first, "{hint}pod leafy vine ", "3 words used")
-    expect press(first, "\x12", "Ctrl-U").contains("0 words used")
-    _ = press(first, "\x15", "3 words used")
+    expect press(first, ctrl_r, "Ctrl-U").contains("0 words used")
+    _ = press(first, ctrl_u, "3 words used")
     first.signal(:kill)
 
     shown = screen(start())
@@ -131,13 +134,13 @@ test "a page key that's held is kept up with on a slow disk, however the program
     scenarios.set_disk_fault(:slow(300ms))
     for _ in 0..30 {
       scenarios.wait(33ms)
-      game.type_text("\x1b[6~")
+      game.type_text(page_down)
     }
 
     scenarios.wait(5ms)  // Or a signal could overtake the last key.
     match each(0..4) {
-      0 => game.type_text("\x11")
-      1 => game.type_text("\x03")
+      0 => game.type_text(ctrl_q)
+      1 => game.type_text(ctrl_c)
       2 => game.signal(:hup)
       else => {
         scenarios.wait(1s)
@@ -191,7 +194,7 @@ test "play goes on if the file can't be written" with scenarios {
     game = start("--save {each("/home/me/save", "/nowhere/save")}")
     expect screen(game).contains("Not saved")
     expect press(game, "wheel curly neat ", "You won 3 stars!").contains("Not saved")
-    _ = press(game, "\r", "Garden 2")
+    _ = press(game, enter, "Garden 2")
     expect quit(game) and game.terminal_output().contains("run: wriggle 2")
   })
 }
@@ -213,7 +216,7 @@ test "leaving garden 1 unsaved says how to come back, if the file has another pl
   at_home(() => {
     game = start("2")
     main_host().edit_disk(disk => disk.free_bytes = 0)
-    _ = press(game, "\x1b[5~", "Not saved")
+    _ = press(game, page_up, "Not saved")
     expect quit(game) and game.terminal_output().contains("run: wriggle 1")
   })
 }
@@ -229,7 +232,7 @@ test "a file that someone else writes meanwhile is left alone" with scenarios {
 
 fn start_with_stars_and_a_worm() -> HostProcess {
   game = start()
-  _ = press(game, "wheel curly neat \rbeet quail ", "Garden 2   8 squares left")
+  _ = press(game, "wheel curly neat {enter}beet quail ", "Garden 2   8 squares left")
   game
 }
 
@@ -244,7 +247,7 @@ test "a deleted file is written again, with no key or as I quit" with scenarios 
 
     next = start()
     expect screen(next).contains("Garden 2   8 squares left")
-    _ = press(next, "\x07", "Total: 3 stars")
+    _ = press(next, ctrl_g, "Total: 3 stars")
   })
 }
 
@@ -285,10 +288,10 @@ test "a backup that's put back is left alone, though it's just one save old" wit
     game = start()
     _ = press(game, "wheel curly ", "   4 squares left")
     backup = saved_text()
-    _ = press(game, "\x12", "14 squares left")
+    _ = press(game, ctrl_r, "14 squares left")
     replace_save(backup)
     scenarios.wait(each(0s, 2s))
-    expect press(game, "\x1b[6~", "Garden 2").contains("Not saved")
+    expect press(game, page_down, "Garden 2").contains("Not saved")
     expect quit(game) and read_file(save) == backup
     expect screen(start()).contains("Garden 1   4 squares left")
   })
@@ -299,11 +302,11 @@ type Meddling = nothing | delete | overwrite | replace_with_copy
 
 table Move | keys: Str {
   rest     | ""
-  letter   | "a\x7f"
+  letter   | "a{backspace}"
   word     | "wheel "
-  restart  | "\x12"
+  restart  | ctrl_r
   hint     | "?"
-  next     | "\x1b[6~"
+  next     | page_down
 }
 
 // `change` is what something else has left in the file, if that differs from the game's last save.
@@ -363,16 +366,16 @@ test "a second copy reads the file, and never saves" with scenarios {
 
     second = start(each("2", "2 --save /home/me/../me/.wriggle"))
     expect screen(second).contains("Not saved")
-    expect press(second, "\x07", "1 ★★★").contains("Not saved")
-    _ = press(second, "\rbeet \x1b[5~", "Best ★★★")
-    expect not press(first, "\x7f", "> NEAT_").contains("Not saved")
+    expect press(second, ctrl_g, "1 ★★★").contains("Not saved")
+    _ = press(second, "{enter}beet {page_up}", "Best ★★★")
+    expect not press(first, backspace, "> NEAT_").contains("Not saved")
     expect not quit(first)
     scenarios.wait(5s)
-    expect press(second, "\x1b[6~", "Garden 2").contains("Not saved") and quit(second)
+    expect press(second, page_down, "Garden 2").contains("Not saved") and quit(second)
 
     last = start()
     expect screen(last).contains("Best ★★★   2 words used")
-    expect not press(last, "\x1b[6~", "0 words used").contains("Not saved")
+    expect not press(last, page_down, "0 words used").contains("Not saved")
   })
 }
 
@@ -391,7 +394,7 @@ test "a copy that starts while the first is busy saving is still the second" wit
   at_home(() => {
     first = start()
     scenarios.set_disk_fault(:slow(10ms))
-    first.type_text("wheel \x12".repeat(10) + "jar ")
+    first.type_text("wheel {ctrl_r}".repeat(10) + "jar ")
     scenarios.wait(Duration.from_ms(each(0..30) * 3))
     expect screen(start()).contains("Not saved")
     expect not press(first, "neat ", "No word fits").contains("Not saved")
@@ -452,19 +455,19 @@ test "a second copy doesn't take over from a first that's saving to a slow disk"
 
     second = start()
     expect screen(second).contains("Not saved")
-    _ = press(first, "\rbeet ", "13 squares left")
-    _ = press(second, "\x12wheel ", "9 squares left")
+    _ = press(first, "{enter}beet ", "13 squares left")
+    _ = press(second, "{ctrl_r}wheel ", "9 squares left")
     expect not quit(first) and quit(second)
 
     last = start()
     expect screen(last).contains("Garden 2   13 squares left")
-    expect press(last, "\x1b[5~", "Garden 1   0 squares left").contains("Best ★★★")
+    expect press(last, page_up, "Garden 1   0 squares left").contains("Best ★★★")
   })
 }
 
 // Plays in both copies, quits them, and looks at what was saved.
 fn expect_only_the_first_saves(first: HostProcess, second: HostProcess) {
-  _ = press(first, "\x12wheel ", "9 squares left")
+  _ = press(first, "{ctrl_r}wheel ", "9 squares left")
   _ = press(second, "?", "Hint: ")
   expect screen(second).contains("Not saved") and not screen(first).contains("Not saved")
   expect not quit(first) and quit(second)
@@ -517,7 +520,7 @@ test "where there's no telling which copy was first, neither overwrites the othe
     // They play at the same moment, and just one of them has its words saved.
     scenarios.set_disk_fault(:slow(300ms))
     first.type_text("curly ")
-    second.type_text("\x12jar ")
+    second.type_text("{ctrl_r}jar ")
     scenarios.wait(5s)
     is_saved = [first, second].map(game => not screen(game).contains("Not saved"))
     expect is_saved == ["CURLY", "JAR"].map(word => saved_text().contains(word))

@@ -6,6 +6,7 @@ import net
 import settings
 import tasks
 import extra/tui
+import ./keys { ctrl_g, ctrl_q, ctrl_r, ctrl_u, enter, page_down, page_up }
 
 const full = "The garden is full!"
 
@@ -34,7 +35,7 @@ fn follow_hints(terminal: net.Conn, edit screen: tui.Pane) {
     word = hinted_word(hint) else panic("it was just shown")
     terminal.add(word.bytes)
     _ = wait_until(terminal, edit screen, text => text.contains("That fits."))
-    terminal.add("\r".bytes)
+    terminal.add(enter.bytes)
     shown = wait_until(terminal, edit screen, text => text.contains("> _") or text.contains(full))
     if shown.contains(full) { return }
   }
@@ -64,7 +65,7 @@ fn start(garden: Int) -> exec.Child {
 }
 
 fn quit(child: exec.Child, terminal: net.Conn) {
-  terminal.add("\x11".bytes)
+  terminal.add(ctrl_q.bytes)
 
   // Read to the end, since it can't end while the terminal's buffer is full.
   while tasks.limit_waits(30s, () => terminal.next()) is not none {}
@@ -82,11 +83,11 @@ fn win_the_last_garden() {
   if Clock.monotonic() - began > 10s { panic("it was slow to start") }
   follow_hints(terminal, edit screen)
   _ = wait_until(terminal, edit screen, text => text.contains("✿"))
-  terminal.add("\x12".bytes)
+  terminal.add(ctrl_r.bytes)
   _ = wait_until(terminal, edit screen, text => text.contains("Ctrl-U") and not text.contains(full))
-  terminal.add("\x15".bytes)
+  terminal.add(ctrl_u.bytes)
   _ = wait_until(terminal, edit screen, text => text.contains(full) and not text.contains("Ctrl-U"))
-  terminal.add("\x07".bytes)
+  terminal.add(ctrl_g.bytes)
   _ = wait_until(terminal, edit screen, text => text.contains("Total: 2,002 stars"))
   quit(child, terminal)
   if io.read_text(".wriggle").count("best") != 1001 { panic("a garden wasn't saved") }
@@ -120,11 +121,11 @@ fn hold_the_page_keys() {
   var screen = tui.Pane.new(80, 24, 0)
   _ = wait_until(terminal, edit screen, text => text.contains("Word bank"))
 
-  down_ended = hold(terminal, edit screen, "\x1b[6~")
+  down_ended = hold(terminal, edit screen, page_down)
   _ = wait_until(terminal, edit screen, text => text.contains("Garden 168   50 squares left"))
   if Clock.monotonic() - down_ended > time_to_catch_up { panic("it fell behind Page Down") }
 
-  up_ended = hold(terminal, edit screen, "\x1b[5~")
+  up_ended = hold(terminal, edit screen, page_up)
   quit(child, terminal)
   if Clock.monotonic() - up_ended > time_to_catch_up { panic("it fell behind Page Up") }
   if not io.read_text(".wriggle").starts_with(`{"garden":18,`) { panic("my place wasn't saved") }
