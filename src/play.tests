@@ -1,13 +1,12 @@
 // Presses keys on the real view and on the model, and compares the screen after each one.
 import json
 import random { Rng }
-import extra/term_ui as ui
 import ./app { App }
 import ./model { Model }
 import ./pictures { model_of }
+import ./player { Player }
 import ./progress { Progress }
 import ./puzzle { Number }
-import ./view
 import /test/keys {
   application_down, application_up, backspace, ctrl_g, ctrl_h, ctrl_r, ctrl_u, down, enter, escape,
   keypad_enter, line_feed, page_down, page_up, up,
@@ -23,8 +22,7 @@ table Keyboard     | enter: Str        | backspace: Str | up: Str        | down:
 
 // `others` has the models of the gardens that have been left.
 type Match {
-  app: App,
-  session: ui.Session,
+  player: Player,
   keyboard: Keyboard,
   number: Number,
   model: Model,
@@ -32,19 +30,15 @@ type Match {
 }
 
 fn Match.new(number: Number, keyboard: Keyboard) -> Match {
-  app = App.new(number)
-  model = model_of(app.visit.game.worm.garden, app.visit.game.bank).with_fewest()
-  Match { app, session: ui.Session.new((80, 24)), keyboard, number, model }
+  player = Player.new(number)
+  Match { model: new_model(player.app), player, keyboard, number }
 }
 
-fn Match.send(edit self, keys: Str) -> Text {
-  @session.send_keys(keys, uses_alt: false)
-  @session
-    .render((edit provider) => with ui.View = edit provider { view.show(edit @app, _ => true) })
-    .text()
+fn new_model(app: App) -> Model {
+  model_of(app.visit.game.worm.garden, app.visit.game.bank).with_fewest()
 }
 
-fn Match.expect_after(edit self, keys: Str) { @expect_screen(@send(keys)) }
+fn Match.expect_after(edit self, keys: Str) { @expect_screen(@player.press(keys)) }
 
 fn Match.expect_screen(self, screen: Str) {
   lines = screen.lines().map(line => line.trim())
@@ -82,13 +76,12 @@ fn Match.try_word(edit self, word: Str) {
 }
 
 fn Match.go_to(edit self, number: Int, keys: Str) {
-  screen = @send(keys)
+  screen = @player.press(keys)
   if number >= 1 {
     @model.leave()
     @others[@number] = @model
     @number = number
-    @model = @others.get(number)
-      else model_of(@app.visit.game.worm.garden, @app.visit.game.bank).with_fewest()
+    @model = @others.get(number) else new_model(@player.app)
   }
 
   @expect_screen(screen)
@@ -110,7 +103,7 @@ fn Match.browse(edit self, is_down: Bool) {
 // The model can't say which hint is given, so this only follows it. hints.tests judges them.
 fn Match.follow_hint(edit self) {
   if @model.is_full() { return @expect_after("?") }
-  screen = @send("?")
+  screen = @player.press("?")
   hint = screen.lines().map(line => line.trim()).first_where(line => line.starts_with("Hint: "))
     else panic("there's no hint")
   (@model.draft, @model.notice, @model.had_hint) = ("", hint, true)
@@ -135,7 +128,10 @@ fn Match.backspace(edit self) {
 // Esc.
 fn Match.use_map(edit self, steps_down: Size, is_going: Bool) {
   moves = @keyboard.up.repeat(Size(@number)) + @keyboard.down.repeat(steps_down)
-  shown = @send("{ctrl_g}{moves}{@keyboard.backspace}{ctrl_u}{ctrl_r}a? ").words().list().join(" ")
+  shown = @player.press("{ctrl_g}{moves}{@keyboard.backspace}{ctrl_u}{ctrl_r}a? ")
+    .words()
+    .list()
+    .join(" ")
 
   var models = copy @others
   models[@number] = @model
@@ -157,8 +153,8 @@ fn Match.use_map(edit self, steps_down: Size, is_going: Bool) {
 
 // Only what's in the file's text is carried over.
 fn Match.quit_and_start(edit self) {
-  progress = json.decode_saved<Progress>(json.encode(@app.progress()))
-  @app = App.new(progress.garden, progress.records)
+  progress = json.decode_saved<Progress>(json.encode(@player.app.progress()))
+  @player = Player.new(progress.garden, records: progress.records)
   @model.leave()
   @expect_after("")
 }

@@ -31,8 +31,8 @@ const save_beat = 1s
 
 // A run of page keys is over after a pause of a few beats. One timer wouldn't do, since it could
 // run out during a slow save, with more page keys still waiting to be read.
-const page_beat = 30ms
-const beats_in_a_pause = 3
+pub const page_beat = 30ms
+pub const beats_in_a_pause = 3
 
 const plain = Style {}
 const faint = Style { dim: true }

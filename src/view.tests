@@ -1,44 +1,8 @@
-// A Session runs the view with no terminal. Garden 1 is filled by WHEEL, CURLY and NEAT.
+import ./player { Player, screen_after }
 import ./puzzle { Number, Puzzle }
 import /test/keys {
   backspace, ctrl_g, ctrl_h, ctrl_q, ctrl_r, ctrl_u, down, enter, escape, left, line_feed,
   page_down, page_up, right, shift_tab, tab, up,
-}
-
-// `places` are the gardens that the view has asked to save the player's place in.
-type Player { app: App, session: ui.Session, can_save: Bool = true, places: Set<Number> = Set() }
-
-fn Player.new(number: Number, size: (Int, Int) = (80, 24)) -> Player {
-  Player { app: App.new(number), session: ui.Session.new(size) }
-}
-
-// Returns the text on the screen after these keys are typed.
-fn Player.press(edit self, keys: Str) -> Text {
-  @session.send_keys(keys, uses_alt: false)
-  frame = @session.render((edit provider) => with ui.View = edit provider {
-    show(edit @app, progress => {
-      _ = @places.add(progress.garden)
-      @can_save
-    })
-  })
-
-  frame.text()
-}
-
-// Also waits for a run of page keys to be over.
-fn Player.press_and_pause(edit self, keys: Str) -> Text {
-  var shown = @press(keys)
-  for _ in 0..beats_in_a_pause {
-    @session.advance(page_beat)
-    shown = @press("")
-  }
-
-  shown
-}
-
-fn screen_after(keys: Str, number: Number = 1) -> Text {
-  var player = Player.new(number)
-  player.press(keys)
 }
 
 test "the first screen has the bank, each word's turns and the key to them" {
@@ -342,7 +306,7 @@ test "the highest gardens fit the map, and no key selects one after the last" {
   waiting = progress.Record { words: ["POD"], is_full: false, had_hint: false, best: 3 }
   var records = Map<Number, progress.Record>()
   for back in [0, 7, 17] { records[last - back] = waiting }
-  var player = Player { app: App.new(1, records), session: ui.Session.new((80, 24)) }
+  var player = Player.new(1, records: records)
   player.app.move_by(last - 1)
 
   shown = player.press(ctrl_g)
@@ -383,7 +347,7 @@ test "each line ending is one Enter, however they're mixed and however slowly th
     records[number] = progress.Record { words, is_full: true, had_hint: false, best: 1 }
   }
 
-  var player = Player { app: App.new(1, records), session: ui.Session.new((80, 24)) }
+  var player = Player.new(1, records: records)
   var sent = ""
   gap = each(0s, 1s)
   for _ in 0..3 {
