@@ -5,6 +5,8 @@ import ./progress { Record }
 import ./puzzle { Number }
 import ./view
 
+pub const offer = "Ctrl-U brings back the worm that you cleared"
+
 // `places` are the gardens that the view has asked to save the player's place in.
 pub data Player {
   app: App,
@@ -48,4 +50,10 @@ pub fn Player.press_and_pause(edit self, keys: Str) -> Text {
 pub fn screen_after(keys: Str, number: Number = 1) -> Text {
   var player = Player.new(number)
   player.press(keys)
+}
+
+// Returns the screen after these keys, which has to show the offer, with the offer taken out.
+pub fn screen_behind_offer(keys: Str, number: Number = 1) -> Text {
+  (before, some(after)) = screen_after(keys, number).cut_text(offer) else panic("there's no offer")
+  "{before.trim_end()}{after}"
 }
