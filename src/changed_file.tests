@@ -1,6 +1,9 @@
 // Something else deletes, overwrites or replaces the save during play.
 import server/scenarios { HostProcess, becomes_true, read_file, remove_file, write_file }
-import ./machine { Meddling, at_home, press, quit, replace_save, save, saved_text, screen, start }
+import ./machine {
+  Meddling, at_home, kind_of_save, make_pipe, press, quit, replace_save, save, saved_text, screen,
+  start,
+}
 import /test/keys { backspace, ctrl_g, ctrl_r, enter, page_down }
 
 table Move | keys: Str {
@@ -89,6 +92,33 @@ test "a backup that's put back is left alone, though it's just one save old" wit
     expect press(game, page_down, "Garden 2").contains("Not saved")
     expect quit(game) and read_file(save) == backup
     expect screen(start()).contains("Garden 1   4 squares left")
+  })
+}
+
+test "saving goes on with no key, once a changed file is changed back or deleted" with scenarios {
+  at_home(() => {
+    game = start()
+    _ = press(game, "wheel ", "9 squares left")
+    backup = saved_text()
+    write_file(save, "hello")
+    expect press(game, "curly ", "   4 squares left").contains("Not saved")
+
+    if each(true, false) { write_file(save, backup) } else { remove_file(save) }
+    expect becomes_true(2s, () => not screen(game).contains("Not saved"))
+    expect not quit(game)
+    expect screen(start()).contains("   4 squares left")
+  })
+}
+
+test "a named pipe in the save's place is left alone, and play goes on" with scenarios {
+  at_home(() => {
+    game = start()
+    _ = press(game, "wheel ", "9 squares left")
+    remove_file(save)
+    make_pipe(save)
+    expect press(game, "curly ", "   4 squares left").contains("Not saved")
+    expect quit(game) and game.terminal_output().contains("run: wriggle 1")
+    expect kind_of_save() == :pipe
   })
 }
 

@@ -3,7 +3,7 @@ import ./player { Player, screen_after }
 import ./progress { Record }
 import ./puzzle { Number, Puzzle }
 import ./steering { capitals }
-import /test/keys { ctrl_g, ctrl_h, enter, line_feed, up }
+import /test/keys { ctrl_g, ctrl_h, enter, keypad_enter, line_feed, up }
 
 test "Enter may arrive as a line feed" {
   expect screen_after("wheel{line_feed}curly{line_feed}")
@@ -20,6 +20,13 @@ test "Enter acts once, whether it's a carriage return, a line feed or both" {
   expect player.press("wheel{ending}curly{ending}neat{ending}").contains("You won 3 stars!")
   expect player.press(ending).contains("Garden 2")
   expect player.press("{ctrl_g}{up}{ending}").contains("Garden 1   0 squares left")
+}
+
+test "the keypad's Enter and one line feed are one Enter, and a second line feed is another" {
+  var player = Player.new(1)
+  won = player.press("wheel curly neat{keypad_enter}{line_feed}")
+  expect won.contains("Garden 1 ") and won.contains("You won 3 stars!")
+  expect player.press(line_feed).contains("Garden 2 ")
 }
 
 // The gardens here are full, so each Enter shows as a move to the next. A digit does nothing.

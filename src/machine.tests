@@ -1,7 +1,9 @@
 // Runs copies of the real main on a simulated machine, which has a disk.
+import file_details
+import system
 import extra/tui
 import server/scenarios {
-  HostProcess, becomes_true, read_file, remove_file, start_command, write_file,
+  HostProcess, becomes_true, main_host, read_file, remove_file, start_command, write_file,
 }
 import ./main
 import /test/keys { ctrl_q }
@@ -64,4 +66,22 @@ pub fn Meddling.apply(self) {
     :overwrite => write_file(save, "hello")
     :replace_with_copy => replace_save(saved_text())
   }
+}
+
+pub fn make_pipe(path: Path) {
+  main_host().edit_disk(disk => with Fs, Disk, FileInfo, FileControl = edit disk {
+    file_details.make_pipe(path, 0o600)
+  })
+}
+
+pub fn make_link(target: Path, at: Path) {
+  main_host().edit_disk(disk => with Fs, Disk, FileInfo, FileControl = edit disk {
+    file_details.make_symlink(target, at)
+  })
+}
+
+pub fn kind_of_save() -> system.FileKind? {
+  main_host().edit_disk(disk => with Fs, Disk, FileInfo, FileControl = edit disk {
+    file_details.metadata(save, follow: false)?.kind
+  })
 }

@@ -41,6 +41,20 @@ test "a word that's typed straight after page keys goes to the garden where they
   expect shown.contains(each("Garden 22   32 squares left", "4 words used"))
 }
 
+test "a hint that's asked for straight after page keys counts in the garden where they end" {
+  var player = Player.new(1)
+  hinted = player.press("{page_down}{page_down}?")
+  expect hinted.contains("Garden 3 ") and hinted.contains("Hint: try")
+  expect hinted.contains("This try has had a hint")
+  passed = player.press(page_up)
+  expect passed.contains("Garden 2   17 squares left") and passed.contains("No hint yet")
+}
+
+test "a page key with no garden to go to isn't counted against the next" {
+  shown = screen_after("{page_up.repeat(3)}{page_down}beet ", 2)
+  expect shown.contains("Garden 2   13 squares left")
+}
+
 // Entering a garden means building it and saving, and either can take longer than a key repeats in.
 test "each of a run of page keys moves one garden, but at most two gardens are entered" (
   start: SmallGarden,

@@ -3,7 +3,7 @@ import unix
 import server/scenarios { read_file }
 import ./machine { at_home, press, quit, save, saved_text, screen, start }
 import /test/keys {
-  backspace, ctrl_c, ctrl_g, ctrl_q, ctrl_r, ctrl_u, enter, page_down, page_up, up,
+  backspace, ctrl_c, ctrl_g, ctrl_q, ctrl_r, ctrl_u, enter, escape, page_down, page_up, up,
 }
 
 test "a worm comes back after quitting, and what was typed doesn't" with scenarios {
@@ -54,6 +54,17 @@ test "a kill after a trip through the map loses no worm" with scenarios {
     _ = press(first, "{up}{enter}", "Garden 1   0 squares left")
     first.signal(:kill)
     expect screen(start(each("2", "2 --save {save}"))).contains("Garden 2   8 squares left")
+  })
+}
+
+test "the map opens where page keys have led, and that's where I left off" with scenarios {
+  at_home(() => {
+    game = start()
+    _ = press(game, "{page_down.repeat(3)}{ctrl_g}", ">  4 ")
+    _ = press(game, page_down, "> 24 ")
+    _ = press(game, escape, "Garden 4 ")
+    expect not quit(game)
+    expect screen(start()).contains("Garden 4 ")
   })
 }
 

@@ -2,7 +2,10 @@
 import server/scenarios {
   HostProcess, main_host, read_file, remove_file, start_command, write_file,
 }
-import ./machine { Meddling, at_home, press, quit, replace_save, save, saved_text, screen, start }
+import ./machine {
+  Meddling, at_home, home, kind_of_save, make_link, press, quit, replace_save, save, saved_text,
+  screen, start,
+}
 import /test/keys { backspace, ctrl_g, ctrl_r, enter, page_down, page_up }
 
 // Plays in both copies, quits them, and looks at what was saved.
@@ -41,6 +44,24 @@ test "a second copy doesn't save even if the first has done nothing, and has qui
     before = read_file(save)
     _ = press(second, "wheel ", "9 squares left")
     expect quit(second) and read_file(save) == before
+  })
+}
+
+test "a save that's reached by a link is written through it, and locked under both names"
+    with scenarios {
+  at_home(() => {
+    earlier = start("--save {home}/real")
+    _ = press(earlier, "wheel ", "9 squares left")
+    expect not quit(earlier)
+    make_link("real", save)
+
+    first = start()
+    _ = press(first, "curly ", "   4 squares left")
+    second = start("--save {home}/real")
+    expect screen(second).contains("   4 squares left") and screen(second).contains("Not saved")
+    expect not quit(first) and quit(second)
+    expect kind_of_save() == :link
+    expect read_file("{home}/real") is some(text) and text.contains(`["WHEEL","CURLY"]`)
   })
 }
 

@@ -1,7 +1,7 @@
 // How the screen is laid out, and what its timers do.
 import ./player { Player, screen_after }
 import ./puzzle { Puzzle }
-import /test/keys { backspace, enter }
+import /test/keys { backspace, ctrl_g, enter }
 
 test "the first screen has the bank, each word's turns and the key to them" {
   expect screen_after("")
@@ -31,6 +31,14 @@ test "each garden shows its whole bank in 80 by 24, and can be won by typing" {
 test "a window that's too small says what it needs" {
   var player = Player.new(1, each((75, 24), (80, 17)))
   expect player.press("").contains("76 columns by 18 rows")
+}
+
+test "the map needs fewer rows than a garden" {
+  var player = Player.new(1, (80, 14))
+  expect player.press("").contains("This garden needs a bigger window:\n76 columns by 18 rows.")
+  expect player.press(ctrl_g).contains("Map of the gardens")
+  player.session.resize((80, 13))
+  expect player.press("").contains("The map needs a bigger window:\n76 columns by 14 rows.")
 }
 
 test "the keys still work in a window that's too small" {
