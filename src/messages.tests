@@ -1,7 +1,6 @@
 // What the screen says of a word, and of a full garden.
 import ./player { screen_after }
 import ./puzzle { Puzzle }
-import ./steering { capitals }
 import /test/keys { enter, escape }
 
 test "a refusal says why, and changes nothing else" {

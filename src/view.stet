@@ -1,28 +1,13 @@
-// What the screen shows, and what each key does.
+// Runs the keys and the timers, and has the screen drawn.
 import extra/term_ui as ui
-import extra/tui { Event, Frame, Run, Style }
+import extra/tui { Event }
 import ./app { App, erases, keeps_gardens, keeps_worms, plays_draft, restarts, undoes_restart }
-import ./bank_view
-import ./board
-import ./game { Refusal }
-import ./hints { Hint }
-import ./map_view
+import ./layout
 import ./progress { Progress }
 import ./puzzle { Number }
-import ./star_view
-import ./status { Status, status_of }
-import ./steering { Word, capitals }
-import ./visit { Visit, earned }
-import ./worm { Obstacle }
-
-const page_columns = 76
-
-// The title and the score are above the garden, and the draft, the status, the legend and the keys
-// are below it.
-const rows_around_garden = 7
-
-// This shares the draft's row, since the largest gardens have no row to spare.
-const undo_offer = "Ctrl-U brings back the worm that you cleared"
+import ./status { status_of }
+import ./steering
+import ./visit { earned }
 
 const flower_beat = 50ms
 
@@ -33,13 +18,6 @@ const save_beat = 1s
 // run out during a slow save, with more page keys still waiting to be read.
 pub const page_beat = 30ms
 pub const beats_in_a_pause = 3
-
-const plain = Style {}
-const faint = Style { dim: true }
-const strong = Style { bold: true }
-const red = Style { color: :red }
-const yellow = Style { color: :yellow }
-const green = Style { color: :green, bold: true }
 
 // This runs again after every key or timer, so change the state only inside a handler. `save`
 // returns whether it succeeded.
@@ -69,7 +47,7 @@ pub fn show(edit app: App, save: fn(take Progress) -> Bool) {
 
   if ui.every("save", save_beat) { app.is_saved = save(app.progress()) }
   if app.is_flowering() and ui.every("flowers", flower_beat) { app.add_flower() }
-  ui.canvas((edit screen) => draw(edit screen, app))
+  ui.canvas((edit screen) => layout.draw(edit screen, app, app.is_saved))
 }
 
 fn receive_key(edit app: App, event: Event) -> Bool {
@@ -259,169 +237,4 @@ fn handle_garden_key(edit app: App, event: Event) -> Bool {
   }
 
   true
-}
-
-fn draw(edit screen: Frame, app: App) {
-  if app.selected is some(selected) {
-    put_centered(
-      edit screen,
-      "The map",
-      map_view.draw(app.progress(), selected, page_columns),
-      app.is_saved,
-    )
-  } else {
-    put_centered(edit screen, "This garden", page(app), app.is_saved)
-  }
-}
-
-fn put_centered(edit screen: Frame, name: Str, page: Frame, is_saved: Bool) {
-  warning = if is_saved { "" } else { "Not saved" }
-  if screen.columns < page.columns or screen.rows < page.rows {
-    screen.put(0, 0, "{name} needs a bigger window:", plain)
-    screen.put(0, 1, "{page.columns} columns by {page.rows} rows.", plain)
-    screen.put(0, 2, warning, red)
-    return
-  }
-
-  (left, top) = ((screen.columns - page.columns) / 2, (screen.rows - page.rows) / 2)
-  screen.put_frame(left, top, page)
-  screen.put(left + page.columns - warning.size, top, warning, red)
-}
-
-fn page(app: App) -> Frame {
-  // The ghost that's drawn is the whole draft's, which is the one that Enter grows the worm into.
-  claim before board.draw_ghost(_, _, ghost) { ghost == app.visit.game.worm.ghost(app.draft) }
-  claim app.visit.game.is_won() or board.draw_ghost called
-
-  var garden = board.draw(app.visit.game, app.draft)
-  if app.visit.game.is_won() { board.draw_flowers(edit garden, app.visit.game, app.flowers) }
-
-  var frame = Frame.new((page_columns, garden.rows + rows_around_garden))
-  frame.put_row(1, 0, title(app))
-  frame.put_row(1, 1, score(app.visit))
-  frame.put_frame(0, 2, garden)
-
-  bank_column = garden.columns + 2
-  frame.put_frame(bank_column, 2, bank_view.draw(app, (page_columns - bank_column, garden.rows)))
-
-  below = garden.rows + 2
-  frame.put_row(1, below, prompt(app))
-  if app.cleared is not none {
-    frame.put(page_columns - undo_offer.size, below, undo_offer, yellow)
-  }
-
-  // On the way to another garden, what it says of this one wouldn't be true of the next key.
-  if app.place() == app.number { frame.put_row(1, below + 1, [status_line(status_of(app))]) }
-  frame.put_row(1, below + 2, bank_view.legend())
-  frame.put(
-    1,
-    below + 3,
-    "Enter play   Backspace erase or take back   Esc clear   ↑ ↓ try words",
-    faint,
-  )
-  frame.put(
-    1,
-    below + 4,
-    "? hint   PgUp PgDn garden   Ctrl-G map   Ctrl-R restart   Ctrl-Q quit",
-    faint,
-  )
-  frame
-}
-
-fn title(app: App) -> List<Run> {
-  left = app.visit.game.worm.squares_left()
-  [
-    Run { text: "Words That Wriggle", style: green },
-    Run { text: "   Garden {app.number}", style: strong },
-    Run { text: "   {left.with_noun("square", "squares")} left", style: faint },
-  ]
-}
-
-fn score(visit: Visit) -> List<Run> {
-  used = visit.game.played.size.with_noun("word", "words")
-  [
-    Run { text: "Best " },
-    star_view.draw(visit.best),
-    Run { text: "   {used} used, fewest {visit.fewest}   {hint_note(visit)}" },
-  ]
-}
-
-fn hint_note(visit: Visit) -> Str {
-  if visit.had_hint { return "This try has had a hint" }
-  if visit.game.is_won() { "No hint" } else { "No hint yet (one costs a star)" }
-}
-
-// The stars that a win earned, and why any is missing.
-fn reward(visit: Visit) -> List<Run> {
-  var reasons = List<Text>()
-  if visit.had_hint { reasons.push("this try had a hint") }
-  if visit.has_spare_words() {
-    reasons.push("{visit.fewest.with_noun("word", "words")} can do it")
-  }
-
-  stars = visit.stars()
-  ending = if reasons.is_empty() { "!" } else { ": {reasons.join(", and ")}." }
-  [
-    star_view.draw(stars),
-    Run { text: " You won {stars.with_noun("star", "stars")}{ending}", style: strong },
-  ]
-}
-
-fn prompt(app: App) -> List<Run> {
-  if app.place() != app.number {
-    return [Run { text: "Going to garden {app.place()}…", style: strong }]
-  }
-
-  if app.visit.game.is_won() { return reward(app.visit) }
-  [Run { text: "> {quote(app.draft)}", style: strong }, Run { text: "_", style: faint }]
-}
-
-// Shows just the end of a word that's too long to share a line.
-fn quote(word: Word) -> Text {
-  shown = word.last_items(20)
-  if shown.size < word.size { "…{capitals(shown)}" } else { capitals(word) }
-}
-
-fn status_line(status: Status) -> Run {
-  match status {
-    :refused(word, refusal) => Run { text: "Refused: {quote(word)} {reason(refusal)}.", style: red }
-    :hint(hint) => Run { text: "Hint: {hint_text(hint)}.", style: yellow }
-    :won => Run { text: "The garden is full! Press Enter for the next one.", style: green }
-    :won_the_last => Run { text: "The garden is full! That was the last one.", style: green }
-    :blocked(obstacle) => Run { text: "That {collision(obstacle)}.", style: yellow }
-    :fits => Run { text: "That fits. Press Enter to grow the worm." }
-    :unknown_word => Run { text: "No word in the bank begins like that." }
-    :stuck => Run { text: "No word fits here. Press Backspace to take the last one back." }
-    :welcome => Run {
-      text: "Type words from the bank to fill the garden. Each letter steers the worm.",
-    }
-    :welcome_to_fixed_letters => Run {
-      text: "Fill the garden. A square like [E] has to be crossed by that very letter.",
-    }
-    :silent => Run { text: "" }
-  }
-}
-
-fn hint_text(hint: Hint) -> Text {
-  match hint {
-    :play(word) => "try {capitals(word)}"
-    :take_back(words) =>
-      "it can't be filled from here. Take back {words.with_noun("word", "words")}"
-  }
-}
-
-fn reason(refusal: Refusal) -> Text {
-  match refusal {
-    :not_in_bank => "isn't in the bank"
-    :blocked(bump) => collision(bump.obstacle)
-  }
-}
-
-fn collision(obstacle: Obstacle) -> Text {
-  match obstacle {
-    :fence => "runs into the fence"
-    :stone => "runs into a stone"
-    :itself => "makes the worm cross itself"
-    :other_letter(letter) => "doesn't match the fixed letter {capitals([letter])}"
-  }
 }
