@@ -55,10 +55,6 @@ pub type App {
   pub readonly destination: Number? = none,
   // How many beats have passed since the last of those moves.
   pub readonly quiet_beats: Size = 0,
-  // The last key was a carriage return, so a line feed now would be part of the same Enter.
-  pub follows_return: Bool = false,
-  // This is false while the save file doesn't hold the player's progress.
-  pub is_saved: Bool = true,
   // The worms and stars in other gardens, which wait there until the player comes back.
   put_aside: Map<Number, Waiting>,
 }

@@ -37,20 +37,20 @@ fn ask_to_save(take progress: Progress) -> Bool {
   mailbox.call(Saves, progress) catch _ { false }
 }
 
-fn run_view(edit app: App) -> ui.Ending {
-  app.is_saved = ask_to_save(app.progress())
-  ui.run(edit app, screen_options, (edit draft, edit provider) => with ui.View = edit provider {
+fn run_view(edit state: view.State) -> ui.Ending {
+  state.save_by(ask_to_save)
+  ui.run(edit state, screen_options, (edit draft, edit provider) => with ui.View = edit provider {
     view.show(edit draft, ask_to_save)
   })
 }
 
 // Takes over the terminal, runs the view until it ends, and then puts the terminal back.
-fn run_on_screen(edit app: App, edit file: SaveFile) -> ui.Ending {
+fn run_on_screen(edit state: view.State, edit file: SaveFile) -> ui.Ending {
   (ending, received) = terminal.full_screen(time_to_stop, screen => {
     with ScreenIo = screen.io(), Saves = mailbox.new() {
       tasks.cancel_when_with(
         edit file,
-        () => run_view(edit app),
+        () => run_view(edit state),
         lent => mailbox.serve(Saves, progress => lent.keep(progress)),
       )
     }
@@ -73,12 +73,13 @@ pub fn main() -> u8 {
     return io.report(1, "wriggle: can't read {e.name} as a save: {system.unquoted_line(e.why)}")
   }
 
-  var app = App.new(options.garden else progress.garden, progress.records)
-  ending = run_on_screen(edit app, edit file) catch e {
+  var state = view.State.new(App.new(options.garden else progress.garden, progress.records))
+  ending = run_on_screen(edit state, edit file) catch e {
     return io.report(1, "wriggle: can't use the terminal: {e}")
   }
 
   // A signal may have come in the middle of a run of page keys.
+  edit app = state.app
   app.arrive()
 
   // With no file, garden 1 is where the player would start anyway. But unless the screen has said

@@ -44,7 +44,7 @@ test "the highest gardens fit the map, and no key selects one after the last" {
   var records = Map<Number, Record>()
   for back in [0, 7, 17] { records[last - back] = waiting }
   var player = Player.new(1, records: records)
-  player.app.move_by(last - 1)
+  player.state.app.move_by(last - 1)
 
   shown = player.press(ctrl_g)
   expect shown.contains("> {last} ★★★") and shown.count(" ☆☆☆") == 6

@@ -31,7 +31,7 @@ type Match {
 
 fn Match.new(number: Number, keyboard: Keyboard) -> Match {
   player = Player.new(number)
-  Match { model: new_model(player.app), player, keyboard, number }
+  Match { model: new_model(player.state.app), player, keyboard, number }
 }
 
 fn new_model(app: App) -> Model {
@@ -81,7 +81,7 @@ fn Match.go_to(edit self, number: Int, keys: Str) {
     @model.leave()
     @others[@number] = @model
     @number = number
-    @model = @others.get(number) else new_model(@player.app)
+    @model = @others.get(number) else new_model(@player.state.app)
   }
 
   @expect_screen(screen)
@@ -153,7 +153,7 @@ fn Match.use_map(edit self, steps_down: Size, is_going: Bool) {
 
 // Only what's in the file's text is carried over.
 fn Match.quit_and_start(edit self) {
-  progress = json.decode_saved<Progress>(json.encode(@player.app.progress()))
+  progress = json.decode_saved<Progress>(json.encode(@player.state.app.progress()))
   @player = Player.new(progress.garden, records: progress.records)
   @model.leave()
   @expect_after("")

@@ -9,7 +9,7 @@ pub const offer = "Ctrl-U brings back the worm that you cleared"
 
 // `places` are the gardens that the view has asked to save the player's place in.
 pub data Player {
-  app: App,
+  state: view.State,
   session: ui.Session,
   can_save: Bool = true,
   places: Set<Number> = Set(),
@@ -20,14 +20,14 @@ pub fn Player.new(
   size: (Int, Int) = (80, 24),
   records: Map<Number, Record> = Map(),
 ) -> Player {
-  Player { app: App.new(number, records), session: ui.Session.new(size) }
+  Player { state: view.State.new(App.new(number, records)), session: ui.Session.new(size) }
 }
 
 // Returns the text on the screen after these keys are typed.
 pub fn Player.press(edit self, keys: Str) -> Text {
   @session.send_keys(keys, uses_alt: false)
   frame = @session.render((edit provider) => with ui.View = edit provider {
-    view.show(edit @app, progress => {
+    view.show(edit @state, progress => {
       _ = @places.add(progress.garden)
       @can_save
     })

@@ -34,7 +34,7 @@ test "the arrows go around the bank, from whatever has been typed" {
 test "a word that's in the worm already can be played again" {
   var player = Player.new(2)
   expect not player.press("ice{enter}ridge{enter}ice{enter}").contains("Refused")
-  expect player.app.visit.game.played.map(word => capitals(word)) == ["ICE", "RIDGE", "ICE"]
+  expect player.state.app.visit.game.played.map(word => capitals(word)) == ["ICE", "RIDGE", "ICE"]
 }
 
 test "Backspace erases a letter, Esc the whole word, and Ctrl-R the whole worm" {
@@ -62,11 +62,11 @@ test "whatever is pressed, the worm only grows into the ghost that was shown" (
 ) {
   var player = Player.new(1)
   for press in presses {
-    before = player.app
+    before = player.state.app
     shown = player.press(press.keys)
     expect shown.contains("Words That Wriggle")
 
-    after = player.app
+    after = player.state.app
     if after.number != 1 { return }
     match press {
       :enter if after.visit.game != before.visit.game => {

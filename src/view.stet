@@ -1,13 +1,10 @@
 // Runs the keys and the timers, and has the screen drawn.
 import extra/term_ui as ui
-import extra/tui { Event }
-import ./app { App, erases, keeps_gardens, keeps_worms, plays_draft, restarts, undoes_restart }
+import ./app { App, keeps_gardens }
+import ./controls { handle_key, receive_key }
+import ./keyboard { Keyboard }
 import ./layout
 import ./progress { Progress }
-import ./puzzle { Number }
-import ./status { status_of }
-import ./steering
-import ./visit { earned }
 
 const flower_beat = 50ms
 
@@ -19,222 +16,51 @@ const save_beat = 1s
 pub const page_beat = 30ms
 pub const beats_in_a_pause = 3
 
-// This runs again after every key or timer, so change the state only inside a handler. `save`
-// returns whether it succeeded.
-pub fn show(edit app: App, save: fn(take Progress) -> Bool) {
+// The game, and what the view knows of the world outside it.
+pub type State {
+  pub app: App,
+  keyboard: Keyboard,
+  // This is false while the save file doesn't hold the player's progress.
+  is_saved: Bool,
+}
+
+pub fn State.new(take app: App) -> State { State { app, keyboard: Keyboard.new(), is_saved: true } }
+
+// `save` returns whether it succeeded.
+pub fn State.save_by(edit self, save: fn(take Progress) -> Bool) {
+  @is_saved = save(@app.progress())
+}
+
+// This runs again after every key or timer, so change the state only inside a handler.
+pub fn show(edit state: State, save: fn(take Progress) -> Bool) {
   // Neither drawing nor the passing of time changes a worm, a hint, a star or what's on offer.
+  spec before = old state.app
   claim if handle_key never called {
-    app.place() == (old app).place() and keeps_gardens(old app, app)
+    state.app.place() == before.place() and keeps_gardens(before, state.app)
   }
 
-  claim if handle_key never called and old app.destination is none { app.visit == old app.visit }
-  claim if handle_key never called { app.cleared == old app.cleared }
+  claim if handle_key never called and before.destination is none {
+    state.app.visit == before.visit
+  }
+
+  claim if handle_key never called { state.app.cleared == before.cleared }
 
   // A key is saved before it's drawn, so a hint can't be seen and then forgotten.
   ui.intercept_keys(event => {
-    is_handled = receive_key(edit app, event)
-    app.is_saved = save(app.progress())
+    is_handled = receive_key(edit state.app, edit state.keyboard, event)
+    state.save_by(save)
     is_handled
   })
 
-  if app.destination is not none and ui.every("pages", page_beat) {
-    app.add_quiet_beat()
-    if app.quiet_beats >= beats_in_a_pause {
-      app.arrive()
-      app.is_saved = save(app.progress())
+  if state.app.destination is not none and ui.every("pages", page_beat) {
+    state.app.add_quiet_beat()
+    if state.app.quiet_beats >= beats_in_a_pause {
+      state.app.arrive()
+      state.save_by(save)
     }
   }
 
-  if ui.every("save", save_beat) { app.is_saved = save(app.progress()) }
-  if app.is_flowering() and ui.every("flowers", flower_beat) { app.add_flower() }
-  ui.canvas((edit screen) => layout.draw(edit screen, app, app.is_saved))
-}
-
-fn receive_key(edit app: App, event: Event) -> Bool {
-  // Every key acts exactly once, but for a line feed that directly follows a carriage return.
-  spec is_ignored = old app.follows_return and event is :key(:char('j'), :ctrl)
-  claim handle_key.calls.size == if is_ignored { 0 } else { 1 }
-  claim if is_ignored {
-    app.place() == (old app).place() and keeps_gardens(old app, app)
-  }
-
-  claim app.follows_return == (event is :key(:enter, _))
-
-  // It acts in the garden that the page keys have led to, and getting there loses nothing.
-  claim before handle_key(current, _) {
-    current.place() == (old app).place()
-      and current.cleared == old app.cleared
-      and keeps_gardens(old app, current)
-  }
-
-  followed_return = replace(edit app.follows_return, event is :key(:enter, _))
-  if followed_return and event is :key(:char('j'), :ctrl) { return true }
-
-  if event is not :key(:page_up | :page_down, _) { app.arrive() }
-  handle_key(edit app, event)
-}
-
-spec fn has_grown(before: App, after: App) -> Bool {
-  after.number == before.number and after.visit.game.played.size > before.visit.game.played.size
-}
-
-// Returns false for a key that the game has no use for, such as Ctrl-C.
-fn handle_key(edit app: App, event: Event) -> Bool {
-  spec is_in_garden = old app.selected is none
-  spec is_enter = event is :key(:enter, _) | :key(:char('j'), :ctrl)
-  spec is_play_key = is_in_garden and (is_enter or event is :key(:char(' '), _))
-  spec is_erase_key = is_in_garden and event is :key(:backspace, _) | :key(:char('h'), :ctrl)
-  spec is_restart_key = is_in_garden and event is :key(:char('r'), :ctrl)
-  spec is_ctrl_u = event is :key(:char('u'), :ctrl)
-  spec is_undo_key = is_in_garden and is_ctrl_u and old app.cleared is not none
-  spec is_move_key = event is :key(:page_up | :page_down, _) or (is_enter and not is_in_garden)
-  spec is_hint_key =
-    is_in_garden and event is :key(:char('?'), _) and not (old app.visit.game).is_won()
-  proved require event is :key(:page_up | :page_down, _) or app.destination is none
-  claim if is_play_key and not (old app.draft).is_empty() { plays_draft(old app, app) }
-  claim if is_play_key
-      and (old app.draft).is_empty()
-      and not (is_enter and (old app.visit.game).is_won()) {
-    identical(app, old app)
-  }
-
-  claim if is_erase_key { erases(old app, app) }
-  claim if is_restart_key { restarts(old app, app) }
-  claim if is_undo_key { undoes_restart(old app, app) }
-  claim if is_ctrl_u and not is_undo_key { identical(app, old app) }
-  claim if is_move_key or app.number != old app.number { keeps_worms(old app, app) }
-  claim is_play_key
-    or is_erase_key
-    or is_restart_key
-    or is_undo_key
-    or is_move_key
-    or app.visit.game == old app.visit.game
-
-  claim if is_in_garden and event is :key(:char('g'), :ctrl) {
-    app.selected == app.number and app.draft == old app.draft
-  }
-
-  // Each page key moves exactly one garden, if there's one to move to.
-  claim if is_in_garden and event is :key(:page_down, _) {
-    app.place() == min((old app).place() + 1, Int.max_value())
-  }
-
-  claim if is_in_garden and event is :key(:page_up, _) {
-    app.place() == max((old app).place() - 1, 1)
-  }
-
-  // Enter does what the status line offers after a win.
-  claim if is_in_garden and is_enter and status_of(old app) == :won {
-    app.number == old app.number + 1
-  }
-
-  // On the map, Enter goes to the selected garden, and no other key touches the one that I'm in.
-  claim if not is_in_garden and is_enter { app.number == old app.selected and app.selected is none }
-  claim if not is_in_garden and not is_enter {
-    app.number == old app.number and app.visit == old app.visit and app.draft == old app.draft
-  }
-
-  claim if event is :key(:escape, _) { app.selected is none }
-
-  // The offer is of just what Ctrl-R cleared. It lasts until it's used, a word is accepted or I
-  // leave the garden.
-  claim if is_restart_key and not (old app.visit.game.played).is_empty() {
-    app.cleared == old app.visit
-  } else if is_undo_key or has_grown(old app, app) or app.number != old app.number {
-    app.cleared is none
-  } else {
-    app.cleared == old app.cleared
-  }
-
-  // Ctrl-U never costs me a worm, and never makes one worth more stars than it was.
-  claim if is_ctrl_u and not (old app.visit.game.played).is_empty() { app.visit == old app.visit }
-  claim if is_undo_key and old app.cleared is some(cleared) {
-    earned(app.visit.game, app.visit.had_hint) <= earned(cleared.game, cleared.had_hint)
-  }
-
-  // No star is ever lost.
-  claim every number: Number { app.best_in(number) >= (old app).best_in(number) }
-
-  // A best only changes when a word is played, to what that has earned if it's more.
-  claim every number: Number {
-    app.best_in(number)
-      == if number == app.number and has_grown(old app, app) and not is_undo_key {
-        max((old app).best_in(number), earned(app.visit.game, app.visit.had_hint))
-      } else {
-        (old app).best_in(number)
-      }
-  }
-
-  // Only a hint that's given marks a try, or a worm that comes back from a try that had one. Only
-  // Ctrl-R in that garden clears the mark.
-  claim every number: Number {
-    app.had_hint_in(number)
-      == if number == old app.number and (is_restart_key or is_hint_key) {
-        is_hint_key
-      } else if number == old app.number and is_undo_key and old app.cleared is some(cleared) {
-        (old app).had_hint_in(number) or cleared.had_hint
-      } else {
-        (old app).had_hint_in(number)
-      }
-  }
-
-  // A key only changes the garden that I'm in, and not even that from the map or as I leave.
-  claim if is_in_garden and app.number == old app.number {
-    every number: Number {
-      number == app.number or app.garden(number) == (old app).garden(number)
-    }
-  } else {
-    keeps_gardens(old app, app)
-  }
-
-  if app.selected is none {
-    handle_garden_key(edit app, event)
-  } else {
-    handle_map_key(edit app, event)
-  }
-}
-
-fn handle_map_key(edit app: App, event: Event) -> Bool {
-  match event {
-    :key(:char('q'), :ctrl) => ui.quit()
-    :key(:enter, _) | :key(:char('j'), :ctrl) => app.go_to_selected()
-    :key(:escape, _) => app.close_map()
-    :key(:up, _) => app.move_selection(:up)
-    :key(:down, _) => app.move_selection(:down)
-    :key(:left, _) => app.move_selection(:left)
-    :key(:right, _) => app.move_selection(:right)
-    :key(:page_up, _) => app.move_selection(:previous_page)
-    :key(:page_down, _) => app.move_selection(:next_page)
-    else => return false
-  }
-
-  true
-}
-
-fn handle_garden_key(edit app: App, event: Event) -> Bool {
-  proved require event is :key(:page_up | :page_down, _) or app.destination is none
-
-  // A terminal may send Enter as a line feed, which is Ctrl-J, and Backspace as Ctrl-H.
-  match event {
-    :key(:char('q'), :ctrl) => ui.quit()
-    :key(:char('r'), :ctrl) => app.restart()
-    :key(:char('u'), :ctrl) => app.undo_restart()
-    :key(:char('g'), :ctrl) => app.open_map()
-    :key(:enter, _) | :key(:char('j'), :ctrl) if app.visit.game.is_won() => app.move_by(1)
-    :key(:page_down, _) => app.move_by(1)
-    :key(:page_up, _) => app.move_by(-1)
-    :key(:enter | :char(' '), _) | :key(:char('j'), :ctrl) => app.play_draft()
-    :key(:down | :tab, :plain) => app.browse(:next)
-    :key(:up, :plain) | :key(:tab, :shift) => app.browse(:previous)
-    :key(:char('?'), _) => app.ask_for_hint()
-    :key(:backspace, _) | :key(:char('h'), :ctrl) => app.erase()
-    :key(:escape, _) => app.clear_draft()
-    :key(:char(char), :plain | :shift) => {
-      letter = steering.to_letter(char) else return false
-      app.type_letter(letter)
-    }
-    else => return false
-  }
-
-  true
+  if ui.every("save", save_beat) { state.save_by(save) }
+  if state.app.is_flowering() and ui.every("flowers", flower_beat) { state.app.add_flower() }
+  ui.canvas((edit screen) => layout.draw(edit screen, state.app, state.is_saved))
 }
