@@ -2,6 +2,7 @@
 import ./game { Game, Refusal, is_playable, is_reason }
 import ./hints { Hint, leads_to_a_win }
 import ./map
+import ./page_run { PageRun }
 import ./progress { Progress, Record }
 import ./puzzle { Number, Puzzle }
 import ./steering { Letter, Word }
@@ -51,10 +52,8 @@ pub type App {
   pub readonly flowers: Size = 0,
   // The garden that's selected on the map, while that's open.
   pub readonly selected: Number? = none,
-  // The garden that a run of moves has led to so far, until the run is over.
-  pub readonly destination: Number? = none,
-  // How many beats have passed since the last of those moves.
-  pub readonly quiet_beats: Size = 0,
+  // The run of moves that's under way, if there is one.
+  pub readonly run: PageRun? = none,
   // The worms and stars in other gardens, which wait there until the player comes back.
   put_aside: Map<Number, Waiting>,
 }
@@ -75,10 +74,15 @@ pub type App {
       and @visit.game.played.is_empty()
   }
   // A run of moves begins by leaving a garden, which ends the offer.
-  claim if @destination is not none { @cleared is none }
+  claim if @run is not none { @cleared is none }
 
 // Returns the garden that the player's keys have led to, whether or not it has been entered.
-pub fn App.place(self) -> Number { @destination else @number }
+pub fn App.place(self) -> Number { @run?.destination else @number }
+
+// Returns whether the garden on the screen isn't the one that the next key would act in. That only
+// happens in a run of moves, but not all through it: its first move enters its garden at once, and
+// a later one may lead back there.
+pub fn App.is_between_gardens(self) -> Bool { @place() != @number }
 
 pub spec fn App.garden(self, number: Number) -> Waiting {
   if number == @number {
@@ -273,7 +277,7 @@ pub spec fn restarts(before: App, after: App) -> Bool {
 }
 
 pub fn App.restart(edit self) {
-  proved require @destination is none
+  proved require @run is none
   claim restarts(old self, self)
 
   @clear_draft()
@@ -330,37 +334,41 @@ pub spec fn keeps_gardens(before: App, after: App) -> Bool {
 }
 
 // Goes this many gardens on, or back if it's negative. There's no garden before the first.
-//
-// A garden can take longer to build than a key takes to repeat. So only the first of a run of moves
-// enters its garden, and the rest wait for `arrive`.
+// It begins a run of moves, or adds to the one that's under way.
 pub fn App.move_by(edit self, gardens: Int) {
   spec wanted = (old self).place() + gardens
   proved require gardens != 0
   claim if 1 <= wanted <= Int.max_value() { @place() == wanted } else { identical(self, old self) }
-  claim @number == if old @destination is none { @place() } else { old @number }
+  claim @number == if old @run is none { @place() } else { old @number }
   claim if @number == old @number { @cleared == old @cleared } else { @cleared is none }
   claim keeps_worms(old self, self) and keeps_gardens(old self, self)
 
   number = @place().checked_add(gardens) else return
   if number < 1 { return }
-  if @destination is none { @go_to(number) }
-  (@destination, @quiet_beats) = (number, 0)
+  if @run is none { @go_to(number) }
+  @run = PageRun.to(number)
 }
 
-pub fn App.add_quiet_beat(edit self) {
-  claim identical(self, App { ..old self, quiet_beats: old @quiet_beats + 1 })
+// Call this at each `page_beat` of a run of moves. Returns whether that has ended the run.
+pub fn App.arrive_if_paused(edit self) -> Bool {
+  claim @place() == (old self).place()
+  claim if not result { identical(self, App { ..old self, run: @run }) }
 
-  @quiet_beats += 1
+  edit run = @run else return false
+  run.add_quiet_beat()
+  if not run.has_paused() { return false }
+  @arrive()
+  true
 }
 
 // Ends a run of moves, in the garden that it has led to.
 pub fn App.arrive(edit self) {
-  claim @number == (old self).place() and @destination is none
+  claim @number == (old self).place() and @run is none
   claim keeps_worms(old self, self) and keeps_gardens(old self, self)
   claim @cleared == old @cleared
-  claim if old @destination is none { identical(self, old self) }
+  claim if old @run is none { identical(self, old self) }
 
-  if @destination.take() is some(number) { @go_to(number) }
+  if @run.take() is some(run) { @go_to(run.destination) }
 }
 
 fn App.go_to(edit self, number: Number) {

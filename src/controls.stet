@@ -47,7 +47,7 @@ pub fn handle_key(edit app: App, event: Event) -> Bool {
   spec is_move_key = event is :key(:page_up | :page_down, _) or (is_enter and not is_in_garden)
   spec is_hint_key =
     is_in_garden and event is :key(:char('?'), _) and not (old app.visit.game).is_won()
-  proved require event is :key(:page_up | :page_down, _) or app.destination is none
+  proved require event is :key(:page_up | :page_down, _) or app.run is none
   claim if is_play_key and not (old app.draft).is_empty() { plays_draft(old app, app) }
   claim if is_play_key
       and (old app.draft).is_empty()
@@ -153,7 +153,7 @@ pub fn handle_key(edit app: App, event: Event) -> Bool {
 }
 
 fn handle_garden_key(edit app: App, key: Key, mods: Mods) -> Bool {
-  proved require key is :page_up | :page_down or app.destination is none
+  proved require key is :page_up | :page_down or app.run is none
 
   match (key, mods) {
     (:char('q'), :ctrl) => ui.quit()

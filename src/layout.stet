@@ -60,7 +60,7 @@ fn garden_page(app: App) -> Frame {
   }
 
   // On the way to another garden, what it says of this one wouldn't be true of the next key.
-  if app.place() == app.number {
+  if not app.is_between_gardens() {
     frame.put_row(1, below + 1, [messages.status_line(status_of(app))])
   }
 

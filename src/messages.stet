@@ -61,7 +61,7 @@ fn reward(visit: Visit) -> List<Run> {
 }
 
 pub fn prompt(app: App) -> List<Run> {
-  if app.place() != app.number {
+  if app.is_between_gardens() {
     return [Run { text: "Going to garden {app.place()}…", style: strong }]
   }
 

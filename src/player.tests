@@ -1,6 +1,7 @@
 // Plays the real view with no terminal. Garden 1 is filled by WHEEL, CURLY and NEAT.
 import extra/term_ui as ui
 import ./app { App }
+import ./page_run { beats_in_a_pause, page_beat }
 import ./progress { Record }
 import ./puzzle { Number }
 import ./view
@@ -39,8 +40,8 @@ pub fn Player.press(edit self, keys: Str) -> Text {
 // Also waits for a run of page keys to be over.
 pub fn Player.press_and_pause(edit self, keys: Str) -> Text {
   var shown = @press(keys)
-  for _ in 0..view.beats_in_a_pause {
-    @session.advance(view.page_beat)
+  for _ in 0..beats_in_a_pause {
+    @session.advance(page_beat)
     shown = @press("")
   }
 

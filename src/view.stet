@@ -4,17 +4,13 @@ import ./app { App, keeps_gardens }
 import ./controls { handle_key, receive_key }
 import ./keyboard { Keyboard }
 import ./layout
+import ./page_run { page_beat }
 import ./progress { Progress }
 
 const flower_beat = 50ms
 
 // With no key pressed, the save file is checked this often, and written if it is gone or behind.
 const save_beat = 1s
-
-// A run of page keys is over after a pause of a few beats. One timer wouldn't do, since it could
-// run out during a slow save, with more page keys still waiting to be read.
-pub const page_beat = 30ms
-pub const beats_in_a_pause = 3
 
 // The game, and what the view knows of the world outside it.
 pub type State {
@@ -39,9 +35,7 @@ pub fn show(edit state: State, save: fn(take Progress) -> Bool) {
     state.app.place() == before.place() and keeps_gardens(before, state.app)
   }
 
-  claim if handle_key never called and before.destination is none {
-    state.app.visit == before.visit
-  }
+  claim if handle_key never called and before.run is none { state.app.visit == before.visit }
 
   claim if handle_key never called { state.app.cleared == before.cleared }
 
@@ -52,12 +46,8 @@ pub fn show(edit state: State, save: fn(take Progress) -> Bool) {
     is_handled
   })
 
-  if state.app.destination is not none and ui.every("pages", page_beat) {
-    state.app.add_quiet_beat()
-    if state.app.quiet_beats >= beats_in_a_pause {
-      state.app.arrive()
-      state.save_by(save)
-    }
+  if state.app.run is not none and ui.every("pages", page_beat) {
+    if state.app.arrive_if_paused() { state.save_by(save) }
   }
 
   if ui.every("save", save_beat) { state.save_by(save) }
