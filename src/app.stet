@@ -6,7 +6,7 @@ import ./page_run { PageRun }
 import ./progress { Progress, Record }
 import ./puzzle { Number, Puzzle }
 import ./steering { Letter, Word }
-import ./visit { Visit, is_grown_from, is_record_of }
+import ./visit { Try, Visit, is_grown_from, is_record_of }
 
 // Something to tell the player, until the next thing that they do.
 pub type Notice = refused(Word, Refusal) | hint(Hint)
@@ -46,8 +46,8 @@ pub type App {
   pub readonly visit: Visit,
   pub readonly draft: Word = [],
   pub readonly notice: Notice? = none,
-  // The visit as it was before a restart cleared its worm, while that can still be undone.
-  pub readonly cleared: Visit? = none,
+  // The try whose worm a restart cleared, while that can still be undone.
+  pub readonly cleared: Try? = none,
   // How far the flowers have spread along a worm that fills its garden.
   pub readonly flowers: Size = 0,
   // The garden that's selected on the map, while that's open.
@@ -283,7 +283,7 @@ pub fn App.restart(edit self) {
   @clear_draft()
 
   // A slip is often a double press, so an empty garden doesn't replace the worm that's on offer.
-  if not @visit.game.played.is_empty() { @cleared = @visit }
+  if not @visit.game.played.is_empty() { @cleared = @visit.current_try() }
   @visit.restart()
 }
 

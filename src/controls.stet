@@ -96,7 +96,9 @@ pub fn handle_key(edit app: App, event: Event) -> Bool {
   // The offer is of just what Ctrl-R cleared. It lasts until it's used, a word is accepted or I
   // leave the garden.
   claim if is_restart_key and not (old app.visit.game.played).is_empty() {
-    app.cleared == old app.visit
+    app.cleared is some(cleared)
+      and cleared.game == old app.visit.game
+      and cleared.had_hint == old app.visit.had_hint
   } else if is_undo_key or has_grown(old app, app) or app.number != old app.number {
     app.cleared is none
   } else {

@@ -1,4 +1,5 @@
-// One attempt at a garden: the bank, the words played so far, and the worm that they made.
+// The state of play in a garden: the bank, the words played so far, and the worm that they made.
+// It knows nothing of tries, hints or stars, which belong to src/visit.stet.
 import ./garden { Garden }
 import ./steering { Letter, Segment, Word, is_steered, letters_fix_the_line, trail }
 import ./worm { Bump, Worm, is_clear, is_full }

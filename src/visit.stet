@@ -20,6 +20,9 @@ pub type Visit {
   claim can_be_filled(@game.worm.garden, @game.bank)
   claim is_fewest(@game.worm.garden, @game.bank, @fewest)
 
+// The part of a visit that a restart throws away.
+pub data Try { game: Game, had_hint: Bool }
+
 // The stars as the player was promised them, with no reliance on `fewest`.
 pub spec fn earned(game: Game, had_hint: Bool) -> Int {
   if not is_full(game.worm.garden, game.worm.body) { return 0 }
@@ -131,13 +134,15 @@ pub fn Visit.take_hint(edit self) -> Hint? {
   hint
 }
 
+pub fn Visit.current_try(self) -> Try { Try { game: @game, had_hint: @had_hint } }
+
 pub fn Visit.restart(edit self) {
   @game = Game.new(@game.worm.garden, @game.bank)
   @had_hint = false
 }
 
 // The worm brings its try's hint back with it, or a restart and an undo would make a hint free.
-pub fn Visit.bring_back(edit self, cleared: Visit) {
+pub fn Visit.bring_back(edit self, cleared: Try) {
   proved require cleared.game.worm.garden == @game.worm.garden, cleared.game.bank == @game.bank
 
   @game = cleared.game
