@@ -308,20 +308,6 @@ pub fn App.undo_restart(edit self) {
   @visit.bring_back(cleared)
 }
 
-spec fn App.game_in(self, number: Number) -> Game? {
-  if number == @number { return @visit.game }
-  if @put_aside.get(number) is some(:visited(visit)) { visit.game } else { none }
-}
-
-// Every worm that had grown is still in its garden, as it was.
-pub spec fn keeps_worms(before: App, after: App) -> Bool {
-  every number: Number {
-    if before.game_in(number) is some(game) and not game.played.is_empty() {
-      after.game_in(number) == game
-    }
-  }
-}
-
 // The player finds what was waiting in the garden that they're now in. Every other is as it was, or
 // had nothing to remember.
 pub spec fn keeps_gardens(before: App, after: App) -> Bool {
@@ -341,7 +327,7 @@ pub fn App.move_by(edit self, gardens: Int) {
   claim if 1 <= wanted <= Int.max_value() { @place() == wanted } else { identical(self, old self) }
   claim @number == if old @run is none { @place() } else { old @number }
   claim if @number == old @number { @cleared == old @cleared } else { @cleared is none }
-  claim keeps_worms(old self, self) and keeps_gardens(old self, self)
+  claim keeps_gardens(old self, self)
 
   number = @place().checked_add(gardens) else return
   if number < 1 { return }
@@ -364,7 +350,7 @@ pub fn App.arrive_if_paused(edit self) -> Bool {
 // Ends a run of moves, in the garden that it has led to.
 pub fn App.arrive(edit self) {
   claim @number == (old self).place() and @run is none
-  claim keeps_worms(old self, self) and keeps_gardens(old self, self)
+  claim keeps_gardens(old self, self)
   claim @cleared == old @cleared
   claim if old @run is none { identical(self, old self) }
 
@@ -372,7 +358,7 @@ pub fn App.arrive(edit self) {
 }
 
 fn App.go_to(edit self, number: Number) {
-  claim @number == number and keeps_worms(old self, self) and keeps_gardens(old self, self)
+  claim @number == number and keeps_gardens(old self, self)
 
   if number == @number { return }
 

@@ -1,7 +1,7 @@
 // What each key does.
 import extra/term_ui as ui
 import extra/tui { Event, Key, Mods }
-import ./app { App, erases, keeps_gardens, keeps_worms, plays_draft, restarts, undoes_restart }
+import ./app { App, erases, keeps_gardens, plays_draft, restarts, undoes_restart }
 import ./keyboard { Keyboard, key_of }
 import ./puzzle { Number }
 import ./status { status_of }
@@ -59,7 +59,7 @@ pub fn handle_key(edit app: App, event: Event) -> Bool {
   claim if is_restart_key { restarts(old app, app) }
   claim if is_undo_key { undoes_restart(old app, app) }
   claim if is_ctrl_u and not is_undo_key { identical(app, old app) }
-  claim if is_move_key or app.number != old app.number { keeps_worms(old app, app) }
+  claim if is_move_key or app.number != old app.number { keeps_gardens(old app, app) }
   claim is_play_key
     or is_erase_key
     or is_restart_key
