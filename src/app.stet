@@ -13,25 +13,27 @@ pub type Notice = refused(Word, Refusal) | hint(Hint)
 
 pub type Direction = next | previous
 
+// What the player has done in one garden.
+//
 // Building a garden is slow, so one from an earlier run stays a record until the player goes there.
-pub type Waiting = visited(Visit) | recorded(Record)
+pub type GardenState = visited(Visit) | recorded(Record)
 
-spec fn is_remembered(waiting: Waiting, record: Record) -> Bool {
-  match waiting {
+spec fn is_remembered(state: GardenState, record: Record) -> Bool {
+  match state {
     :visited(visit) => is_record_of(record, visit)
     :recorded(recorded) => record == recorded
   }
 }
 
 // The visit is what the player should find in a garden, given what was waiting there.
-spec fn is_found(waiting: Waiting, visit: Visit) -> Bool {
-  match waiting {
+spec fn is_found(state: GardenState, visit: Visit) -> Bool {
+  match state {
     :visited(left) => visit == left
     :recorded(record) => is_grown_from(visit, record)
   }
 }
 
-fn Waiting.record(self) -> Record {
+fn GardenState.record(self) -> Record {
   claim is_remembered(self, result)
 
   match self {
@@ -55,7 +57,7 @@ pub type App {
   // The run of moves that's under way, if there is one.
   pub readonly run: PageRun? = none,
   // The worms and stars in other gardens, which wait there until the player comes back.
-  put_aside: Map<Number, Waiting>,
+  put_aside: Map<Number, GardenState>,
 }
   claim not @put_aside.has(@number)
   // A hint is never shown for free.
@@ -84,7 +86,7 @@ pub fn App.place(self) -> Number { @run?.destination else @number }
 // a later one may lead back there.
 pub fn App.is_between_gardens(self) -> Bool { @place() != @number }
 
-pub spec fn App.garden(self, number: Number) -> Waiting {
+pub spec fn App.state_of(self, number: Number) -> GardenState {
   if number == @number {
     :visited(@visit)
   } else {
@@ -93,14 +95,14 @@ pub spec fn App.garden(self, number: Number) -> Waiting {
 }
 
 pub spec fn App.best_in(self, number: Number) -> Int {
-  match @garden(number) {
+  match @state_of(number) {
     :visited(visit) => visit.best
     :recorded(record) => record.best
   }
 }
 
 pub spec fn App.had_hint_in(self, number: Number) -> Bool {
-  match @garden(number) {
+  match @state_of(number) {
     :visited(visit) => visit.had_hint
     :recorded(record) => record.had_hint
   }
@@ -111,12 +113,12 @@ pub fn App.new(number: Number, records: Map<Number, Record> = Map()) -> App {
   claim result.number == number
     and is_grown_from(result.visit, records.get(number) else Record.blank())
   claim every other: Number {
-    other == number or result.garden(other) == :recorded(records.get(other) else Record.blank())
+    other == number or result.state_of(other) == :recorded(records.get(other) else Record.blank())
   }
 
   claim result.cleared is none
 
-  var put_aside = Map<Number, Waiting>()
+  var put_aside = Map<Number, GardenState>()
   for other, record in records {
     invariant every key: Number {
       if records.get(key) is some(done) and not _rest.has(key) {
@@ -133,7 +135,7 @@ pub fn App.new(number: Number, records: Map<Number, Record> = Map()) -> App {
   App { number, visit, put_aside }
 }
 
-fn take_visit(edit put_aside: Map<Number, Waiting>, number: Number) -> Visit {
+fn take_visit(edit put_aside: Map<Number, GardenState>, number: Number) -> Visit {
   match put_aside.swap_remove(number) else :recorded(Record.blank()) {
     :visited(visit) => visit
     :recorded(record) => Visit.new(Puzzle.numbered(number), record)
@@ -143,11 +145,11 @@ fn take_visit(edit put_aside: Map<Number, Waiting>, number: Number) -> Visit {
 pub fn App.progress(self) -> Progress {
   claim result.garden == @number
   claim every number: Number {
-    is_remembered(@garden(number), result.records.get(number) else Record.blank())
+    is_remembered(@state_of(number), result.records.get(number) else Record.blank())
   }
 
   var records = Map<Number, Record>()
-  for number, waiting in @put_aside {
+  for number, state in @put_aside {
     invariant every key: Number {
       if @put_aside.get(key) is some(done) and not _rest.has(key) {
         records.get(key) is some(record) and is_remembered(done, record)
@@ -156,7 +158,7 @@ pub fn App.progress(self) -> Progress {
       }
     }
 
-    records[number] = waiting.record()
+    records[number] = state.record()
   }
 
   if not @visit.is_blank() { records[@number] = @visit.record() }
@@ -311,11 +313,11 @@ pub fn App.undo_restart(edit self) {
 // The player finds what was waiting in the garden that they're now in. Every other is as it was, or
 // had nothing to remember.
 pub spec fn keeps_gardens(before: App, after: App) -> Bool {
-  is_found(before.garden(after.number), after.visit) and every number: Number {
+  is_found(before.state_of(after.number), after.visit) and every number: Number {
     number == after.number
-      or after.garden(number) == before.garden(number)
-      or (is_remembered(before.garden(number), Record.blank())
-        and after.garden(number) == :recorded(Record.blank()))
+      or after.state_of(number) == before.state_of(number)
+      or (is_remembered(before.state_of(number), Record.blank())
+        and after.state_of(number) == :recorded(Record.blank()))
   }
 }
 

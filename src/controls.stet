@@ -140,7 +140,7 @@ pub fn handle_key(edit app: App, event: Event) -> Bool {
   // A key only changes the garden that I'm in, and not even that from the map or as I leave.
   claim if is_in_garden and app.number == old app.number {
     every number: Number {
-      number == app.number or app.garden(number) == (old app).garden(number)
+      number == app.number or app.state_of(number) == (old app).state_of(number)
     }
   } else {
     keeps_gardens(old app, app)

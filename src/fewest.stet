@@ -1,7 +1,7 @@
 // Finds how few words can fill a garden. That may be fewer than its known solution has.
 import ./game { Game, is_on_the_way, is_playable, is_solution, joined_is_short }
 import ./garden { Garden }
-import ./puzzle { Puzzle, is_solved }
+import ./puzzle { Puzzle, has_valid_solution }
 import ./steering { Segment, Word }
 import ./worm
 
@@ -29,7 +29,7 @@ pub spec fn is_fewest(garden: Garden, bank: [Word], count: Int) -> Bool {
 }
 
 pub fn fewest_words(puzzle: Puzzle) -> Size {
-  proved require is_solved(puzzle)
+  proved require has_valid_solution(puzzle)
   claim is_fewest(puzzle.garden, puzzle.bank, result)
 
   var game = puzzle.start()

@@ -10,7 +10,8 @@ pub type Number = Int where it >= 1
 
 pub data Puzzle { garden: Garden, bank: List<Word>, solution: List<Word> }
 
-pub spec fn is_solved(puzzle: Puzzle) -> Bool {
+// The known solution fills the garden. This is what's proved of every puzzle, and it never runs.
+pub spec fn has_valid_solution(puzzle: Puzzle) -> Bool {
   any body: List<Segment> {
     is_solution(puzzle.garden, puzzle.bank, puzzle.solution, body)
   }
@@ -34,8 +35,8 @@ fn stage_for(number: Number) -> Stage {
 
 // The same number always gives the same puzzle.
 pub fn Puzzle.numbered(number: Number) -> Puzzle {
-  claim result.is_solved_by_its_solution()
-  claim is_solved(result) and can_be_filled(result.garden, result.bank)
+  claim result.passes_play_through()
+  claim has_valid_solution(result) and can_be_filled(result.garden, result.bank)
   claim faces_inward(result.garden)
 
   var rng = random.new(number)
@@ -53,13 +54,15 @@ pub fn Puzzle.numbered(number: Number) -> Puzzle {
   // This comes before the check below, so the proof doesn't rest on that.
   prove is_solution(garden, bank, route.words, route.worm.body)
   puzzle = Puzzle { garden, bank, solution: route.words }
-  if not puzzle.is_solved_by_its_solution() { panic("garden {number} was built wrongly") }
+  if not puzzle.passes_play_through() { panic("garden {number} was built wrongly") }
   puzzle
 }
 
 pub fn Puzzle.start(self) -> Game { Game.new(@garden, @bank) }
 
-fn Puzzle.is_solved_by_its_solution(self) -> Bool {
+// Plays the known solution, and returns whether it wins. This check runs on each puzzle as it's
+// built.
+fn Puzzle.passes_play_through(self) -> Bool {
   var game = @start()
   for word in @solution {
     game.play(word) catch _ { return false }

@@ -3,7 +3,7 @@ import ./fewest { fewest_words, is_fewest, takes_at_least }
 import ./game { Game, can_be_filled, is_on_the_way, is_playable }
 import ./hints { Hint }
 import ./progress { Record, Stars }
-import ./puzzle { Puzzle, is_solved }
+import ./puzzle { Puzzle, has_valid_solution }
 import ./steering { Word, capitals, spells }
 import ./worm { is_full }
 
@@ -57,7 +57,7 @@ spec fn is_replay_of(game: Game, texts: [Text]) -> Bool {
 }
 
 pub fn Visit.new(puzzle: Puzzle, record: Record) -> Visit {
-  proved require is_solved(puzzle)
+  proved require has_valid_solution(puzzle)
   claim result.game.worm.garden == puzzle.garden and result.game.bank == puzzle.bank
   claim is_grown_from(result, record)
 
