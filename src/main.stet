@@ -81,10 +81,7 @@ pub fn main() -> u8 {
   // A signal may have come in the middle of a run of page keys.
   edit app = state.app
   app.arrive()
-
-  // With no file, garden 1 is where the player would start anyway. But unless the screen has said
-  // "Not saved" all along, this may be the only warning that they get.
-  if not file.keep(app.progress()) and (app.number > 1 or file.exists() or file.has_saved) {
+  if file.keep_on_leaving(app.progress()) is :with_command_to_come_back {
     Console.print("To come back to this garden, run: wriggle {app.number}")
   }
 

@@ -16,15 +16,17 @@ const lock_beat = 10ms
 // A file that we didn't write is left alone for this long, so that a copy that did can lock it.
 const time_to_lock_again = 100ms
 
+// Another copy of the program has had the file, so this one never saves.
+type SecondCopy {}
+
 type Lock {
-  // On a disk that has no locks this is only open, and `look` alone keeps copies apart.
+  // On a disk that has no locks this is only open, and only the file's contents keep copies apart.
   file: io.File? = none,
-  // Another copy had the file, so this one never saves.
   is_second: Bool = false,
 }
 
-// Moves the lock to the file that now has this name, after a delay. Fails with :busy if another
-// copy has it, and with :changed if it's replaced meanwhile.
+// Moves the lock to the file that now has this name, after a delay. Fails with SecondCopy if
+// another copy has it, and with :changed if it's replaced meanwhile.
 fn Lock.follow(edit self, path: Path, delay: Duration) {
   if @file is some(file) and is_at(file, path) { return }
 
@@ -32,29 +34,69 @@ fn Lock.follow(edit self, path: Path, delay: Duration) {
   _ = tasks.sleep(delay)
   if not is_at(latest, path) { fail io.error(path, :changed) }
   latest.lock(0s) catch e {
-    if e.reason is :busy { @is_second = true }
+    if e.reason is :busy {
+      @is_second = true
+      fail SecondCopy {}
+    }
+
     if e.reason is not :unsupported { fail e }
   }
 
   @file = latest
 }
 
+// Returns whether we now have the lock. We can't if the file is missing or can't be opened. Fails
+// with SecondCopy.
+fn Lock.renew(edit self, path: Path) -> Bool {
+  if @is_second { fail SecondCopy {} }
+  @follow(path, time_to_lock_again) catch io.Error(_) { return false }
+  true
+}
+
 fn is_at(file: io.File, path: Path) -> Bool {
   io.stat(path) is some(stat) and stat.is_same_file(file.stat())
+}
+
+// What we know of our own contents, which are the only ones that we may write over. Anything else
+// in the file is someone else's, and may have stars that we don't.
+type Known =
+  // What we last wrote, or else read at the start. It's none if we've done neither.
+  | ours(List<u8>?)
+  // The last save worked, so these contents are ours and hold that progress.
+  | saved(List<u8>, Progress)
+  // A write has begun, and we haven't yet seen whether it went through.
+  | in_doubt(earlier: List<u8>?, attempted: List<u8>)
+
+fn Known.our_contents(self) -> [u8]? {
+  match self {
+    :ours(contents) | :in_doubt(contents, _) => contents
+    :saved(contents, _) => contents
+  }
+}
+
+// A write that fails may yet have gone through. The next contents that are read tell us which.
+fn Known.settle_doubt(edit self, found: List<u8>?) {
+  if self is :in_doubt(earlier, attempted) {
+    self = :ours(if found == attempted { found } else { earlier })
+  }
+}
+
+// How the file stands to the progress that it should hold.
+type Standing = missing | someone_elses | behind | up_to_date
+
+fn Known.standing(self, found: List<u8>?, progress: Progress) -> Standing {
+  contents = found else return :missing
+  if @our_contents() != contents[..] { return :someone_elses }
+  if self is :saved(_, saved) and saved == progress { :up_to_date } else { :behind }
 }
 
 pub type SaveFile {
   // This is none if there's nowhere to save.
   path: Path? = none,
   lock: Lock = Lock {},
-  // What we last wrote, or else read at the start. Anything else in the file is someone else's.
-  ours: List<u8>? = none,
-  // A write that fails may yet have gone through. This has its contents until we've seen which.
-  attempted: List<u8>? = none,
-  // What the last write saved, unless it failed.
-  saved: Progress? = none,
-  // Some write has worked in this run.
-  pub readonly has_saved: Bool = false,
+  known: Known = :ours(none),
+  // Some save has worked in this run, so the screen hasn't said "Not saved" all along.
+  has_ever_saved: Bool = false,
 }
 
 // The file is there, but it can't be read as a save.
@@ -75,62 +117,68 @@ pub fn open(path: Path) -> (SaveFile, Progress) {
   // If it's replaced as we wait, another copy is saving. `keep` tries again after other failures.
   var lock = Lock {}
   lock.follow(path, time_to_lock_again) catch e {
-    if e.reason is :changed { lock.is_second = true }
+    if e is io.Error { reason: :changed, .. } { lock.is_second = true }
   }
 
-  (SaveFile { path, lock, ours: contents }, progress)
+  (SaveFile { path, lock, known: :ours(contents) }, progress)
 }
 
 pub fn SaveFile.nowhere() -> SaveFile { SaveFile {} }
 
-// Returns whether the file holds the progress, having written it if need be. It looks at the file
+// Returns whether the file holds the progress, having written it if need be. It reads the file
 // every time, since anything may have happened to it.
 pub fn SaveFile.keep(edit self, take progress: Progress) -> Bool {
   path = @path else return false
-  if @lock.is_second { return false }
-
-  // Even a file that has changed is locked, since it may be changed back.
-  var is_locked = true
-  @lock.follow(path, time_to_lock_again) catch _ { is_locked = false }
-  if @lock.is_second { return false }
-
-  found = @look(path) catch _ { return false }
-  if found is not none and @saved == progress { return true }
-  if found is not none and not is_locked { return false }
-
-  @saved = none
-  @replace(path, found, json.encode(progress).into_bytes()) catch _ { return false }
-  (@saved, @has_saved) = (progress, true)
+  @bring_up_to_date(path, progress) catch _ { return false }
   true
 }
 
-// Returns what the file holds, or none if it's missing. Fails for one that someone else has
-// written, since it may have stars that we don't.
-fn SaveFile.look(edit self, path: Path) -> List<u8>? {
+// Fails unless the file ends up holding the progress.
+fn SaveFile.bring_up_to_date(edit self, path: Path, take progress: Progress) {
+  // Even a file that has changed is locked, since it may be changed back.
+  is_locked = @lock.renew(path)
+  found = read_contents(path)
+  @known.settle_doubt(found)
+  match @known.standing(found, progress) {
+    :up_to_date => {}
+    :someone_elses => fail io.error(path, :changed)
+    :behind if not is_locked => fail io.error(path, :busy)
+    :behind | :missing => @save(path, found, progress)
+  }
+}
+
+// Returns none if the file is missing.
+fn read_contents(path: Path) -> List<u8>? {
   // Reading a named pipe would never end.
   if io.stat(path) is some(stat) and stat.kind != :file { fail io.error(path, :not_file) }
 
-  found = file_changes.snapshot(path).bytes
-  if @attempted.take() is some(contents) and found == contents { @ours = contents }
-  if found is not none and found != @ours { fail io.error(path, :changed) }
-  found
+  file_changes.snapshot(path).bytes
 }
 
-fn SaveFile.replace(edit self, path: Path, found: List<u8>?, contents: [u8]) {
-  write(edit @lock, path, found, contents) catch e {
-    // Look at once, or a backup that's put back before the next try would pass for our own.
-    @attempted = contents
-    if @look(path) == contents { @lock.follow(path, 0s) }
+// Puts the progress in place of what was found, and notes how far that got.
+fn SaveFile.save(edit self, path: Path, found: List<u8>?, take progress: Progress) {
+  contents = json.encode(progress).into_bytes()
+  @known = :in_doubt(@known.our_contents(), contents)
+  write_if_unchanged(edit @lock, path, found, contents) catch e {
+    // Read it at once, or a backup that's put back before the next try would pass for our own.
+    left = read_contents(path)
+    @known.settle_doubt(left)
+    if left == contents { @lock.follow(path, 0s) }
     fail e
   }
 
-  @ours = contents
-  @lock.follow(path, 0s)
+  // The new file is ours, but it doesn't count as saved until we have its lock.
+  @lock.follow(path, 0s) catch e {
+    @known = :ours(contents)
+    fail e
+  }
+
+  (@known, @has_ever_saved) = (:saved(contents, progress), true)
 }
 
 // Fails if the file has come to hold something other than what was found. It doesn't wait for
 // another copy's write to end, or it might lock that copy's file.
-fn write(edit lock: Lock, path: Path, found: List<u8>?, contents: [u8]) {
+fn write_if_unchanged(edit lock: Lock, path: Path, found: List<u8>?, contents: [u8]) {
   tasks.cancel_when_with(
     edit lock,
     () => io.update(path, wait: 0s, latest => {
@@ -143,7 +191,19 @@ fn write(edit lock: Lock, path: Path, found: List<u8>?, contents: [u8]) {
   )
 }
 
-pub fn SaveFile.exists(self) -> Bool {
+pub type Parting = quiet | with_command_to_come_back
+
+// Saves for the last time, and decides whether the player needs the command to come back.
+pub fn SaveFile.keep_on_leaving(edit self, take progress: Progress) -> Parting {
+  garden = progress.garden
+  if @keep(progress) { return :quiet }
+
+  // With no file, garden 1 is where the player would start anyway. But unless the screen has said
+  // "Not saved" all along, the command may be the only warning that they get.
+  if garden > 1 or @exists() or @has_ever_saved { :with_command_to_come_back } else { :quiet }
+}
+
+fn SaveFile.exists(self) -> Bool {
   path = @path else return false
   io.exists(path) catch _ { false }
 }
