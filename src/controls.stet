@@ -1,12 +1,10 @@
 // What each key does.
 import extra/term_ui as ui
 import extra/tui { Event, Key, Mods }
-import ./app { App, erases, keeps_gardens, plays_draft, restarts, undoes_restart }
+import ./app { App, keeps_gardens }
+import ./key_rules as rules
 import ./keyboard { Keyboard, key_of }
-import ./puzzle { Number }
-import ./status { status_of }
 import ./steering
-import ./visit { earned }
 
 // Every event from the terminal comes here first, since this deals with what earlier keys have left
 // unfinished. It drops the second half of an Enter, and ends a run of page keys at any other key.
@@ -30,121 +28,38 @@ pub fn receive_key(edit app: App, edit keyboard: Keyboard, event: Event) -> Bool
   handle_key(edit app, event)
 }
 
-spec fn has_grown(before: App, after: App) -> Bool {
-  after.number == before.number and after.visit.game.played.size > before.visit.game.played.size
-}
-
 // Does what one press of a key does. Returns false for a key that the game has no use for, such as
 // Ctrl-C. Only `receive_key` calls this, and it's public so that the view's claims can name it.
 pub fn handle_key(edit app: App, event: Event) -> Bool {
-  spec is_in_garden = old app.selected is none
-  spec is_enter = event is :key(:enter, _) | :key(:char('j'), :ctrl)
-  spec is_play_key = is_in_garden and (is_enter or event is :key(:char(' '), _))
-  spec is_erase_key = is_in_garden and event is :key(:backspace, _) | :key(:char('h'), :ctrl)
-  spec is_restart_key = is_in_garden and event is :key(:char('r'), :ctrl)
-  spec is_ctrl_u = event is :key(:char('u'), :ctrl)
-  spec is_undo_key = is_in_garden and is_ctrl_u and old app.cleared is not none
-  spec is_move_key = event is :key(:page_up | :page_down, _) or (is_enter and not is_in_garden)
-  spec is_hint_key =
-    is_in_garden and event is :key(:char('?'), _) and not (old app.visit.game).is_won()
   proved require event is :key(:page_up | :page_down, _) or app.run is none
-  claim if is_play_key and not (old app.draft).is_empty() { plays_draft(old app, app) }
-  claim if is_play_key
-      and (old app.draft).is_empty()
-      and not (is_enter and (old app.visit.game).is_won()) {
-    identical(app, old app)
-  }
 
-  claim if is_erase_key { erases(old app, app) }
-  claim if is_restart_key { restarts(old app, app) }
-  claim if is_undo_key { undoes_restart(old app, app) }
-  claim if is_ctrl_u and not is_undo_key { identical(app, old app) }
-  claim if is_move_key or app.number != old app.number { keeps_gardens(old app, app) }
-  claim is_play_key
-    or is_erase_key
-    or is_restart_key
-    or is_undo_key
-    or is_move_key
-    or app.visit.game == old app.visit.game
+  // The worm
+  claim rules.enter_or_space_plays(old app, event, app)
+  claim rules.backspace_erases(old app, event, app)
+  claim rules.ctrl_r_restarts(old app, event, app)
+  claim rules.no_other_key_changes_the_worm(old app, event, app)
 
-  claim if is_in_garden and event is :key(:char('g'), :ctrl) {
-    app.selected == app.number and app.draft == old app.draft
-  }
+  // Ctrl-U
+  claim rules.ctrl_u_undoes_or_does_nothing(old app, event, app)
+  claim rules.offer_is_what_was_cleared(old app, event, app)
+  claim rules.ctrl_u_costs_no_worm(old app, event, app)
+  claim rules.ctrl_u_gains_no_star(old app, event, app)
 
-  // Each page key moves exactly one garden, if there's one to move to.
-  claim if is_in_garden and event is :key(:page_down, _) {
-    app.place() == min((old app).place() + 1, Int.max_value())
-  }
+  // Going to other gardens
+  claim rules.page_key_moves_one_garden(old app, event, app)
+  claim rules.enter_goes_on_after_a_win(old app, event, app)
+  claim rules.moving_changes_no_garden(old app, event, app)
+  claim rules.staying_changes_no_other_garden(old app, app)
 
-  claim if is_in_garden and event is :key(:page_up, _) {
-    app.place() == max((old app).place() - 1, 1)
-  }
+  // The map
+  claim rules.ctrl_g_opens_the_map(old app, event, app)
+  claim rules.only_enter_acts_from_the_map(old app, event, app)
+  claim rules.escape_closes_the_map(event, app)
 
-  // Enter does what the status line offers after a win.
-  claim if is_in_garden and is_enter and status_of(old app) == :won {
-    app.number == old app.number + 1
-  }
-
-  // On the map, Enter goes to the selected garden, and no other key touches the one that I'm in.
-  claim if not is_in_garden and is_enter { app.number == old app.selected and app.selected is none }
-  claim if not is_in_garden and not is_enter {
-    app.number == old app.number and app.visit == old app.visit and app.draft == old app.draft
-  }
-
-  claim if event is :key(:escape, _) { app.selected is none }
-
-  // The offer is of just what Ctrl-R cleared. It lasts until it's used, a word is accepted or I
-  // leave the garden.
-  claim if is_restart_key and not (old app.visit.game.played).is_empty() {
-    app.cleared is some(cleared)
-      and cleared.game == old app.visit.game
-      and cleared.had_hint == old app.visit.had_hint
-  } else if is_undo_key or has_grown(old app, app) or app.number != old app.number {
-    app.cleared is none
-  } else {
-    app.cleared == old app.cleared
-  }
-
-  // Ctrl-U never costs me a worm, and never makes one worth more stars than it was.
-  claim if is_ctrl_u and not (old app.visit.game.played).is_empty() { app.visit == old app.visit }
-  claim if is_undo_key and old app.cleared is some(cleared) {
-    earned(app.visit.game, app.visit.had_hint) <= earned(cleared.game, cleared.had_hint)
-  }
-
-  // No star is ever lost.
-  claim every number: Number { app.best_in(number) >= (old app).best_in(number) }
-
-  // A best only changes when a word is played, to what that has earned if it's more.
-  claim every number: Number {
-    app.best_in(number)
-      == if number == app.number and has_grown(old app, app) and not is_undo_key {
-        max((old app).best_in(number), earned(app.visit.game, app.visit.had_hint))
-      } else {
-        (old app).best_in(number)
-      }
-  }
-
-  // Only a hint that's given marks a try, or a worm that comes back from a try that had one. Only
-  // Ctrl-R in that garden clears the mark.
-  claim every number: Number {
-    app.had_hint_in(number)
-      == if number == old app.number and (is_restart_key or is_hint_key) {
-        is_hint_key
-      } else if number == old app.number and is_undo_key and old app.cleared is some(cleared) {
-        (old app).had_hint_in(number) or cleared.had_hint
-      } else {
-        (old app).had_hint_in(number)
-      }
-  }
-
-  // A key only changes the garden that I'm in, and not even that from the map or as I leave.
-  claim if is_in_garden and app.number == old app.number {
-    every number: Number {
-      number == app.number or app.state_of(number) == (old app).state_of(number)
-    }
-  } else {
-    keeps_gardens(old app, app)
-  }
+  // Stars and hints
+  claim rules.no_star_is_lost(old app, app)
+  claim rules.only_a_win_raises_a_best(old app, event, app)
+  claim rules.only_a_hint_marks_a_try(old app, event, app)
 
   (key, mods) = key_of(event) else return false
   if app.selected is none {
