@@ -16,6 +16,10 @@ pub type PageRun { pub readonly destination: Number, quiet_beats: Size }
 // Returns the run as it is just after a move.
 pub fn PageRun.to(destination: Number) -> PageRun { PageRun { destination, quiet_beats: 0 } }
 
-pub fn PageRun.add_quiet_beat(edit self) { @quiet_beats += 1 }
+pub fn PageRun.add_quiet_beat(edit self) {
+  claim identical(self, PageRun { ..old self, quiet_beats: old @quiet_beats + 1 })
+
+  @quiet_beats += 1
+}
 
 pub fn PageRun.has_paused(self) -> Bool { @quiet_beats >= beats_in_a_pause }
