@@ -64,17 +64,17 @@ type Known =
   | ours(List<u8>?)
   // The last save worked, so these contents are ours and hold that progress.
   | saved(List<u8>, Progress)
-  // A write has begun, and we haven't yet seen whether it went through.
+  // A write failed, and we haven't yet seen whether it went through all the same.
   | in_doubt(earlier: List<u8>?, attempted: List<u8>)
 
-fn Known.our_contents(self) -> [u8]? {
-  match self {
+fn Known.into_our_contents(take self) -> List<u8>? {
+  match take self {
     :ours(contents) | :in_doubt(contents, _) => contents
     :saved(contents, _) => contents
   }
 }
 
-// A write that fails may yet have gone through. The next contents that are read tell us which.
+// The first contents that are read after a failed write tell us whether it went through.
 fn Known.settle_doubt(edit self, found: List<u8>?) {
   if self is :in_doubt(earlier, attempted) {
     self = :ours(if found == attempted { found } else { earlier })
@@ -86,8 +86,11 @@ type Standing = missing | someone_elses | behind | up_to_date
 
 fn Known.standing(self, found: List<u8>?, progress: Progress) -> Standing {
   contents = found else return :missing
-  if @our_contents() != contents[..] { return :someone_elses }
-  if self is :saved(_, saved) and saved == progress { :up_to_date } else { :behind }
+  match self {
+    :saved(ours, saved) if ours == contents => if saved == progress { :up_to_date } else { :behind }
+    :ours(ours) | :in_doubt(ours, _) if ours == contents => :behind
+    else => :someone_elses
+  }
 }
 
 pub type SaveFile {
@@ -157,9 +160,12 @@ fn read_contents(path: Path) -> List<u8>? {
 
 // Puts the progress in place of what was found, and notes how far that got.
 fn SaveFile.save(edit self, path: Path, found: List<u8>?, take progress: Progress) {
+  // A save can be large, so the last one's progress is dropped first. Each way out sets `known`.
+  earlier = replace(edit @known, :ours(none)).into_our_contents()
   contents = json.encode(progress).into_bytes()
-  @known = :in_doubt(@known.our_contents(), contents)
   write_if_unchanged(edit @lock, path, found, contents) catch e {
+    @known = :in_doubt(earlier, contents)
+
     // Read it at once, or a backup that's put back before the next try would pass for our own.
     left = read_contents(path)
     @known.settle_doubt(left)
