@@ -56,9 +56,9 @@ pub fn handle_key(edit app: App, event: Event) -> Bool {
   claim rules.only_enter_acts_from_the_map(old app, event, app)
   claim rules.escape_closes_the_map(event, app)
 
-  // Stars and hints
-  claim rules.no_star_is_lost(old app, app)
+  // Stars and hints. The second claim follows from the first, so in this order it's quick to prove.
   claim rules.only_a_win_raises_a_best(old app, event, app)
+  claim rules.no_star_is_lost(old app, app)
   claim rules.only_a_hint_marks_a_try(old app, event, app)
 
   (key, mods) = key_of(event) else return false

@@ -36,7 +36,6 @@ pub fn show(edit state: State, save: fn(take Progress) -> Bool) {
   }
 
   claim if handle_key never called and before.run is none { state.app.visit == before.visit }
-
   claim if handle_key never called { state.app.cleared == before.cleared }
 
   // A key is saved before it's drawn, so a hint can't be seen and then forgotten.

@@ -121,6 +121,8 @@ pub fn Visit.stars(self) -> Stars {
 
 // Fails with a Refusal.
 pub fn Visit.play(edit self, word: Word) {
+  claim @best == if succeeds { max(old @best, earned(@game, @had_hint)) } else { old @best }
+
   @game.play(word)
   @best = max(@best, @stars())
 }
